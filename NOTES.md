@@ -1,0 +1,23 @@
+# Notes
+
+## Open questions
+The spec leaves these to judgment. Each has the answer that the program gives today.
+
+- **How few picks are too few?** Fewer than four, or from fewer than three stations. There are
+  three unknowns (east, north and origin time), so three picks leave nothing to check a fit with.
+- **What fits "about equally well", and what is "distant"?** A place whose sum of squared
+  residuals is within six variances of the best (a 95% region), and more than 10 km from it. A
+  pick is taken to be good to 0.3 s, or to the scatter of the picks if that is larger.
+- **Is there an estimate after the first pick?** No. One pick fits every place exactly, so the
+  whole map lights up and no place is singled out.
+
+## Rules that must always hold
+1. The estimate is the best fit to my current picks: no other place on the map, at any origin
+   time, fits them better.
+2. Nothing but my picks moves the estimate, and only the waveforms hint at the answer until I ask
+   for it.
+3. If my picks are too few, or fit a distant place about as well, the map says so loudly, and it
+   never hides a place that fits.
+4. Zooming never moves a pick or the cursor. A pick lands exactly where the cursor is.
+5. A sharp onset shows at every zoom, in the column where it happens, and no mark covers it.
+6. Every quake can be solved: each arrival is on its trace, at the time that the reveal gives.
