@@ -1,0 +1,62 @@
+import ./perfect
+
+type FewPicks = List<Pick> where it.size <= 10
+
+const quake = Source { epicenter: Place { east: 83, north: 121 }, origin_ms: 6400 }
+
+const stations = [
+  Place { east: 30, north: 40 },
+  Place { east: 170, north: 90 },
+  Place { east: 70, north: 175 },
+]
+
+// A plain model in seconds and floats, which shares no arithmetic with the search.
+fn root_misfit(picks: [Pick], east: Int, north: Int) -> F64 {
+  origins = picks.map(pick => {
+    across = F64(east - pick.station.east).hypot(F64(north - pick.station.north))
+    F64(pick.sample) / 50.0 - across.hypot(10.0) / if pick.phase is :p { 6.0 } else { 3.5 }
+  })
+
+  mean = origins.sum() / F64(origins.size)
+  origins.sum(origin => (origin - mean).powi(2)).sqrt()
+}
+
+test "good picks find the epicenter and the origin time" {
+  best = Fit(perfect.picks(quake, stations)).best
+  expect best.epicenter == quake.epicenter
+  expect 0 <= best.origin_ms - quake.origin_ms < sample_ms
+}
+
+test "the search reaches every corner of the map" {
+  source = Source { epicenter: Place { east: each(0, 199), north: each(0, 199) }, origin_ms: 100 }
+  expect Fit(perfect.picks(source, stations)).best.epicenter == source.epicenter
+}
+
+test "picks that are all late move the origin time, and not the epicenter" {
+  picks = perfect.picks(quake, stations)
+  best = Fit(picks).best
+  late = Fit(picks.map(pick => Pick { ..pick, sample: pick.sample + 250 })).best
+  expect late == Source { ..best, origin_ms: best.origin_ms + 5000 }
+}
+
+test "there's no estimate until the second pick" {
+  picks = perfect.picks(quake, stations)
+  expect Fit([]).estimate() is none
+  expect Fit(picks[..1]).estimate() is none and Fit(picks[..1]).misfits.all(misfit => misfit == 0)
+  expect Fit(picks[..2]).estimate() is not none
+}
+
+test "the order of the picks doesn't matter" {
+  picks = perfect.picks(quake, stations)[..each(2, 3, 6)]
+  expect Fit(picks).best == Fit(picks.reversed()).best
+}
+
+test "no place fits better in a plain model" (picks: FewPicks) {
+  best = Fit(picks).estimate() else return
+  least = root_misfit(picks, best.epicenter.east, best.epicenter.north)
+
+  // The search rounds each of up to ten times by about a millisecond.
+  for north in 0..200 by 3 {
+    for east in 0..200 by 3 { expect least <= root_misfit(picks, east, north) + 0.01 }
+  }
+}
