@@ -20,6 +20,18 @@ pub fn Source.residual_ms(self, pick: Pick) -> Int {
   pick.time_ms() - @arrival_ms(pick.station, pick.phase)
 }
 
+// What "fits" means: the sum of the squared residuals, for a quake at this place and time.
+pub spec fn squared_error(picks: [Pick], epicenter: Place, origin_ms: Int) -> Int {
+  picks.sum(
+    pick => (implied_origin(pick, epicenter) - origin_ms)
+      * (implied_origin(pick, epicenter) - origin_ms)
+  )
+}
+
+spec fn implied_origin(pick: Pick, epicenter: Place) -> Int {
+  pick.sample * sample_ms - travel_ms(epicenter, pick.station, pick.phase)
+}
+
 // How well each place on the map explains some picks.
 pub type Fit {
   pub readonly picks: List<Pick>,
@@ -27,8 +39,19 @@ pub type Fit {
   pub readonly best: Source,
   misfits: List<Int>,
 }
+  claim @misfits.size == place_count
+  // The best source has the least misfit of any place.
+  claim @misfits[index_of(@best.epicenter)]
+    == squared_error(@picks, @best.epicenter, @best.origin_ms)
+  claim every misfit in @misfits { @misfits[index_of(@best.epicenter)] <= misfit }
+  // No origin time makes a place fit better than its misfit says.
+  claim every place: Place, origin_ms: Int {
+    @misfits[index_of(place)] <= squared_error(@picks, place, origin_ms)
+  }
 
 pub fn Fit.new(take picks: List<Pick>) -> Fit uses nothing {
+  claim result.picks == old picks
+
   misfits = List.filled_by(place_count, index => try_place(picks, place_at(index)).misfit)
   best_index = misfits.find_min_by(misfit => misfit) else panic("the map has places")
   epicenter = place_at(best_index)
@@ -38,7 +61,7 @@ pub fn Fit.new(take picks: List<Pick>) -> Fit uses nothing {
 
 // The sum of the squared residuals, in square milliseconds, at the origin time that suits this
 // place best.
-pub fn Fit.misfit(self, place: Place) -> Int { @misfits[place.north * map_km + place.east] }
+pub fn Fit.misfit(self, place: Place) -> Int { @misfits[index_of(place)] }
 
 pub fn Fit.least_misfit(self) -> Int { @misfit(@best.epicenter) }
 
@@ -47,6 +70,16 @@ pub fn Fit.estimate(self) -> Source? {
   if @picks.size >= 2 { @best } else { none }
 }
 
+// No place, at any origin time, fits the picks better than the estimate does.
+pub proof fn estimate_is_best(fit: Fit, place: Place, origin_ms: Int) {
+  claim if fit.estimate() is some(best) {
+    squared_error(fit.picks, best.epicenter, best.origin_ms)
+      <= squared_error(fit.picks, place, origin_ms)
+  }
+}
+
+fn index_of(place: Place) -> Int { place.north * map_km + place.east }
+
 fn place_at(index: Int) -> Place { Place { east: index % map_km, north: index / map_km } }
 
 data Trial { origin_ms: Int, misfit: Int }
@@ -54,10 +87,17 @@ data Trial { origin_ms: Int, misfit: Int }
 // Each pick implies an origin time for a quake at `place`, and their mean fits them best. So the
 // search needn't try origin times one by one.
 fn try_place(picks: [Pick], place: Place) -> Trial {
+  claim result.misfit == squared_error(picks, place, result.origin_ms)
+  claim every other_ms: Int { result.misfit <= squared_error(picks, place, other_ms) }
+
   if picks.is_empty() { return Trial { origin_ms: 0, misfit: 0 } }
 
   var sum = 0, sum_of_squares = 0
-  for pick in picks {
+  for at, pick in picks {
+    invariant every ms: Int {
+      squared_error(picks[..at], place, ms) == sum_of_squares - 2 * ms * sum + at * ms * ms
+    }
+
     implied_ms = pick.time_ms() - travel_ms(place, pick.station, pick.phase)
     sum += implied_ms
     sum_of_squares += implied_ms * implied_ms
@@ -65,5 +105,24 @@ fn try_place(picks: [Pick], place: Place) -> Trial {
 
   count = picks.size
   origin_ms = (2 * sum + count).floor_div(2 * count)  // The mean, to the nearest millisecond.
+  prove every ms: Int { parabola(count, sum, origin_ms) <= parabola(count, sum, ms) } by {
+    mean_is_least(count, sum, origin_ms, ms)
+  }
+
   Trial { origin_ms, misfit: sum_of_squares - 2 * origin_ms * sum + count * origin_ms * origin_ms }
+}
+
+// The part of the squared error that depends on the origin time.
+spec fn parabola(count: Int, sum: Int, ms: Int) -> Int { count * ms * ms - 2 * ms * sum }
+
+proof fn mean_is_least(count: Int, sum: Int, mean: Int, other: Int) {
+  require count > 0 and -count <= 2 * (count * mean - sum) <= count
+
+  claim parabola(count, sum, mean) <= parabola(count, sum, other)
+
+  spec step = other - mean
+  spec slope = count * step + 2 * (count * mean - sum)
+  prove parabola(count, sum, other) - parabola(count, sum, mean) == step * slope
+  prove if step > 0 { slope >= 0 }
+  prove if step < 0 { slope <= 0 }
 }
