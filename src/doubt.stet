@@ -1,0 +1,68 @@
+// How far a fit can be trusted. Like the fit, this follows from the picks alone.
+import ./earth { Place, map_km }
+import ./locate { Fit }
+
+pub const min_picks = 4
+pub const min_stations = 3
+pub const distant_km = 10
+
+// However well the picks agree, each is taken to be uncertain by this much.
+const pick_error_ms = 300
+
+// Picks that scatter by more than this can't all be on their arrivals.
+const max_scatter_ms = 2 * pick_error_ms
+
+// East, north and origin time.
+const unknowns = 3
+
+// Chi-squared for 95% confidence in two coordinates.
+const confidence_factor = 6
+
+pub type Verdict = too_few | conflicting | ambiguous | at_edge | located
+
+pub data Assessment {
+  verdict: Verdict,
+  // The plausible place that's farthest from the best one.
+  farthest: Place,
+}
+
+// The variance that the best fit leaves unexplained, in square milliseconds.
+pub fn scatter(fit: Fit) -> Int { fit.least_misfit() / max(fit.picks.size - unknowns, 1) }
+
+// How much worse than the best a place may fit, and still be plausible.
+pub fn tolerance(fit: Fit) -> Int {
+  confidence_factor * max(scatter(fit), pick_error_ms * pick_error_ms)
+}
+
+pub fn is_plausible(fit: Fit, place: Place) -> Bool {
+  fit.misfit(place) - fit.least_misfit() <= tolerance(fit)
+}
+
+pub fn station_count(fit: Fit) -> Int { Set.of(fit.picks.map(pick => pick.station)).size }
+
+pub fn assess(fit: Fit) -> Assessment uses nothing {
+  best = fit.best.epicenter
+  var farthest = best, touches_edge = false
+  for north in 0..map_km {
+    for east in 0..map_km {
+      place = Place { east, north }
+      if not is_plausible(fit, place) { continue }
+      if place.squared_distance(best) > farthest.squared_distance(best) { farthest = place }
+      if place.is_on_edge() { touches_edge = true }
+    }
+  }
+
+  verdict: Verdict = if fit.picks.size < min_picks or station_count(fit) < min_stations {
+    :too_few
+  } else if scatter(fit) > max_scatter_ms * max_scatter_ms {
+    :conflicting
+  } else if farthest.squared_distance(best) > distant_km * distant_km {
+    :ambiguous
+  } else if touches_edge {
+    :at_edge
+  } else {
+    :located
+  }
+
+  Assessment { verdict, farthest }
+}

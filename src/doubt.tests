@@ -1,0 +1,66 @@
+import ./locate { Pick, Source }
+import ./perfect
+
+const quake = Source { epicenter: Place { east: 90, north: 130 }, origin_ms: 5000 }
+
+const ring = [
+  Place { east: 30, north: 100 },
+  Place { east: 160, north: 110 },
+  Place { east: 95, north: 180 },
+  Place { east: 100, north: 50 },
+]
+
+fn verdict_of(picks: [Pick]) -> Verdict { assess(Fit(picks)).verdict }
+
+test "good picks all around the quake locate it" {
+  fit = Fit(perfect.picks(quake, ring[..each(3, 4)]))
+  expect assess(fit).verdict == :located
+  expect 1.0 <= assess(fit).farthest.distance_km(quake.epicenter) <= 5.0
+}
+
+test "it takes four picks, from three stations" {
+  expect verdict_of(perfect.picks(quake, ring)[..each(0..=4)]) == :too_few
+
+  p_picks = ring.map(station => perfect.pick(quake, station, :p))
+  expect verdict_of(p_picks[..3]) == :too_few
+  expect verdict_of(p_picks) == :located
+}
+
+test "one pick leaves every place plausible" {
+  fit = Fit([perfect.pick(quake, ring[0], :s)])
+  expect is_plausible(fit, Place { east: each(0, 77, 199), north: each(0, 199) })
+}
+
+test "P and S at one station leave a ring around it" {
+  fit = Fit(perfect.picks(quake, [Place { east: 90, north: 90 }]))
+  expect is_plausible(fit, Place { east: each(50, 130), north: 90 })
+  expect is_plausible(fit, Place { east: 90, north: each(50, 130) })
+  expect not is_plausible(fit, Place { east: 90, north: each(90, 160) })
+}
+
+test "stations in a line can't tell a quake from its mirror image" {
+  line = [30, 70, 120, 170].map(east => Place { east, north: 100 })
+  fit = Fit(perfect.picks(quake, line))
+  expect assess(fit).verdict == :ambiguous
+  expect is_plausible(fit, quake.epicenter) and is_plausible(fit, Place { east: 90, north: 70 })
+  expect assess(fit).farthest.distance_km(fit.best.epicenter) >= 60.0
+
+  expect verdict_of(fit.picks + [perfect.pick(quake, ring[2], :p)]) == :located
+}
+
+test "P alone, from a huddle of far stations, gives a direction but no distance" {
+  huddle = [(20, 20), (45, 25), (25, 45), (40, 40)].map(((east, north)) => Place { east, north })
+  expect verdict_of(huddle.map(station => perfect.pick(quake, station, :p))) == :ambiguous
+}
+
+test "a pick that's seconds off is a conflict, and widens the plausible area" {
+  var picks = perfect.picks(quake, ring)
+  clean = tolerance(Fit(picks))
+  picks[each(0..8)].sample += 200
+  expect verdict_of(picks) == :conflicting and tolerance(Fit(picks)) > clean
+}
+
+test "a best fit at the map's edge isn't trusted, since a better one may lie beyond" {
+  source = Source { ..quake, epicenter: Place { east: 90, north: 199 } }
+  expect verdict_of(perfect.picks(source, ring)) == :at_edge
+}
