@@ -1,6 +1,6 @@
 // How far a fit can be trusted. Like the fit, this follows from the picks alone.
 import ./earth { Place, map_km }
-import ./locate { Fit }
+import ./locate { Fit, squared_error }
 
 pub const min_picks = 4
 pub const min_stations = 3
@@ -41,10 +41,47 @@ pub fn is_plausible(fit: Fit, place: Place) -> Bool {
 pub fn station_count(fit: Fit) -> Int { Set.of(fit.picks.map(pick => pick.station)).size }
 
 pub fn assess(fit: Fit) -> Assessment uses nothing {
+  claim is_plausible(fit, result.farthest)
+  claim every place: Place {
+    if is_plausible(fit, place) {
+      place.squared_distance(fit.best.epicenter)
+        <= result.farthest.squared_distance(fit.best.epicenter)
+    }
+  }
+
+  // The student is never told that the quake is located while the picks are too few, or while a
+  // distant place fits nearly as well. These limits are written out, so that a slip in a constant
+  // can't loosen them.
+  claim if result.verdict is :located {
+    fit.picks.size >= 4 and Set.of(fit.picks.map(pick => pick.station)).size >= 3
+  }
+
+  claim every place: Place, origin_ms: Int {
+    if result.verdict is :located and place.squared_distance(fit.best.epicenter) > 10 * 10 {
+      squared_error(fit.picks, place, origin_ms)
+        > squared_error(fit.picks, fit.best.epicenter, fit.best.origin_ms) + 6 * 300 * 300
+    }
+  }
+
   best = fit.best.epicenter
   var farthest = best, touches_edge = false
   for north in 0..map_km {
+    invariant is_plausible(fit, farthest)
+    invariant every seen: Place {
+      if seen.north < north and is_plausible(fit, seen) {
+        seen.squared_distance(best) <= farthest.squared_distance(best)
+      }
+    }
+
     for east in 0..map_km {
+      invariant is_plausible(fit, farthest)
+      invariant every seen: Place {
+        if (seen.north < north or (seen.north == north and seen.east < east))
+            and is_plausible(fit, seen) {
+          seen.squared_distance(best) <= farthest.squared_distance(best)
+        }
+      }
+
       place = Place { east, north }
       if not is_plausible(fit, place) { continue }
       if place.squared_distance(best) > farthest.squared_distance(best) { farthest = place }
