@@ -1,0 +1,38 @@
+// Invents a quake, and what the stations record of it.
+import random
+import ./earth { Place, map_km }
+import ./locate { Source }
+import ./network { Network }
+import ./waveform { Trace }
+
+// These keep the last S wave within the record, and leave some noise before the first P wave.
+const margin_km = 25
+const earliest_origin_ms = 2000
+const latest_origin_ms = 10_000
+
+pub type QuakeNumber = Int where it >= 1
+
+pub data Quake { source: Source, stations: Network, traces: List<Trace> }
+  where traces.size == network.station_count
+
+// The same number always gives the same quake.
+pub fn Quake.new(number: QuakeNumber) -> Quake {
+  var rng = random.new(number)
+  stations = network.invent(edit rng)
+  source = Source {
+    epicenter: Place {
+      east: rng.between(margin_km, map_km - 1 - margin_km),
+      north: rng.between(margin_km, map_km - 1 - margin_km),
+    },
+    origin_ms: rng.between(earliest_origin_ms, latest_origin_ms),
+  }
+
+  traces = stations.map(
+    station => waveform.invent(
+      edit rng,
+      source.arrival_ms(station, :p),
+      source.arrival_ms(station, :s),
+    )
+  )
+  Quake { source, stations, traces }
+}

@@ -1,0 +1,72 @@
+// Invents what a station records: noise, a sharp P wave, and then a larger and slower S wave.
+import math { tau }
+import random { Rng }
+import ./record { sample_count, sample_ms }
+
+pub const full_scale = 1000
+
+pub type Amplitude = Int where -full_scale <= it <= full_scale
+
+// A whole record, scaled so that its largest swing is `full_scale`.
+pub type Trace = List<Amplitude> where it.size == sample_count
+
+// One arrival: a pulse that soon rings down, and a long, weak tail of scattered waves.
+data Wave {
+  onset_ms: Int,
+  // Negative if the ground first moves down.
+  strength: F64,
+  hertz: F64,
+  ring_seconds: F64,
+  tail_seconds: F64,
+}
+
+fn Wave.motion(self, time_ms: Int) -> F64 {
+  if time_ms < @onset_ms { return 0.0 }
+  seconds = F64(time_ms - @onset_ms) / 1000.0
+  angle = tau * @hertz * seconds
+  pulse = angle.sin() * (-seconds / @ring_seconds).exp()
+
+  // Frequencies that don't divide one another beat irregularly, as scattered waves do.
+  scattered = (0.83 * angle).sin() + (1.19 * angle).sin() + (0.47 * angle).sin()
+  @strength * (pulse + 0.08 * scattered * (-seconds / @tail_seconds).exp())
+}
+
+fn uniform(edit rng: Rng, low: F64, high: F64) -> F64 { low + (high - low) * rng.float() }
+
+fn polarity(edit rng: Rng) -> F64 {
+  if rng.chance(0.5) { 1.0 } else { -1.0 }
+}
+
+pub fn invent(edit rng: Rng, p_onset_ms: Int, s_onset_ms: Int) -> Trace {
+  // A longer path leaves a weaker signal against the noise, and stretches the waves out.
+  lag_seconds = F64(s_onset_ms - p_onset_ms) / 1000.0
+  p = Wave {
+    onset_ms: p_onset_ms,
+    strength: polarity(edit rng) * uniform(edit rng, 0.62, 0.75),
+    hertz: uniform(edit rng, 4.5, 6.0),
+    ring_seconds: 0.25 + 0.02 * lag_seconds,
+    tail_seconds: 0.5 + 0.3 * lag_seconds,
+  }
+
+  s = Wave {
+    onset_ms: s_onset_ms,
+    strength: polarity(edit rng),
+    hertz: uniform(edit rng, 2.0, 3.0),
+    ring_seconds: 0.9 + 0.04 * lag_seconds,
+    tail_seconds: 5.0 + 0.2 * lag_seconds,
+  }
+
+  noise_level = uniform(edit rng, 0.06, 0.09) + 0.002 * lag_seconds
+
+  var noise = 0.0
+  motion = List.filled_by(sample_count, sample => {
+    noise = 0.5 * noise + noise_level * uniform(edit rng, -1.0, 1.0)
+    noise + p.motion(sample * sample_ms) + s.motion(sample * sample_ms)
+  })
+
+  peak = motion.map(value => value.abs()).max() else panic("a record has samples")
+  motion.map(
+    value => (value / peak * F64(full_scale)).round().to_int(-full_scale, full_scale)
+      else panic("no sample is above the peak")
+  )
+}
