@@ -5,9 +5,13 @@ import ./record { sample_count, sample_ms }
 
 pub const full_scale = 1000
 
+// As a share of full scale. It's under half a dot in the shortest lane that the screen draws, so a
+// P wave stands out even there.
+const max_noise = 0.16
+
 pub type Amplitude = Int where -full_scale <= it <= full_scale
 
-// A whole record, scaled so that its largest swing is `full_scale`.
+// A whole record, scaled so that its largest swing is near `full_scale`.
 pub type Trace = List<Amplitude> where it.size == sample_count
 
 // One arrival: a pulse that soon rings down, and a long, weak tail of scattered waves.
@@ -38,7 +42,7 @@ fn polarity(edit rng: Rng) -> F64 {
 }
 
 pub fn invent(edit rng: Rng, p_onset_ms: Int, s_onset_ms: Int) -> Trace {
-  // A longer path leaves a weaker signal against the noise, and stretches the waves out.
+  // A longer path stretches the waves out, and leaves them weaker against the noise.
   lag_seconds = F64(s_onset_ms - p_onset_ms) / 1000.0
   p = Wave {
     onset_ms: p_onset_ms,
@@ -56,17 +60,18 @@ pub fn invent(edit rng: Rng, p_onset_ms: Int, s_onset_ms: Int) -> Trace {
     tail_seconds: 5.0 + 0.2 * lag_seconds,
   }
 
-  noise_level = uniform(edit rng, 0.06, 0.09) + 0.002 * lag_seconds
+  waves = List.filled_by(
+    sample_count,
+    sample => p.motion(sample * sample_ms) + s.motion(sample * sample_ms),
+  )
+  peak = waves.map(motion => motion.abs()).max() else panic("a record has samples")
+  noise_level = max_noise * (0.7 + 0.3 * lag_seconds / (lag_seconds + 5.0))
 
   var noise = 0.0
-  motion = List.filled_by(sample_count, sample => {
-    noise = 0.5 * noise + noise_level * uniform(edit rng, -1.0, 1.0)
-    noise + p.motion(sample * sample_ms) + s.motion(sample * sample_ms)
+  waves.map(motion => {
+    noise = 0.25 * noise + 0.75 * uniform(edit rng, -1.0, 1.0)
+    total = (1.0 - max_noise) * motion / peak + noise_level * noise
+    (total * F64(full_scale)).round().to_int(-full_scale, full_scale)
+      else panic("the waves leave room for the noise")
   })
-
-  peak = motion.map(value => value.abs()).max() else panic("a record has samples")
-  motion.map(
-    value => (value / peak * F64(full_scale)).round().to_int(-full_scale, full_scale)
-      else panic("no sample is above the peak")
-  )
 }
