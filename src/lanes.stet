@@ -1,0 +1,76 @@
+// The left of the screen: a lane for each station, above a time axis.
+import extra/tui { Color, Frame, Style }
+import ./app { App }
+import ./format
+import ./layout { Layout, gutter_columns }
+import ./network { StationIndex, station_count }
+import ./plot
+import ./record { sample_count, sample_ms }
+import ./theme
+import ./timeline { Window }
+
+const tick_steps_ms = [200, 500, 1000, 2000, 5000, 10_000, 20_000, 40_000]
+const min_tick_columns = 8
+
+// A vertical line through a lane. It tints the trace where the two cross, and never covers it.
+data Line { column: Int, glyph: Text, color: Color, tint: Color }
+
+pub fn draw(edit frame: Frame, app: App, layout: Layout) {
+  window = app.timeline.window(layout.trace_columns)
+  var top = 0
+  for station in 0..station_count {
+    var lane = theme.blank((frame.columns, layout.lane_rows(station, app.selected)))
+    draw_lane(edit lane, app, station, window)
+    frame.put_frame(0, top, lane)
+    top += lane.rows
+  }
+
+  draw_axis(edit frame, top, window)
+  frame.put(gutter_columns + cursor_column(app, window), top, "▲", theme.bright)
+}
+
+// The first row is a heading, and the trace has the rest.
+fn draw_lane(edit lane: Frame, app: App, station: StationIndex, window: Window) {
+  is_selected = station == app.selected
+  name_style = if is_selected { Style { ..theme.bright, reverse: true } } else { theme.plain }
+  lane.put(0, 0, " Sta {station + 1} ", name_style)
+
+  var lines = List<Line>()
+  if is_selected {
+    column = cursor_column(app, window)
+    lines.push(Line { column, glyph: "│", color: theme.bright.color, tint: :numbered(240) })
+  }
+
+  style = if is_selected { theme.bright } else { theme.muted }
+  for column in 0..window.columns {
+    line = lines.first_where(line => line.column == column)
+    for row, dots in plot.column_glyphs(app.trace(station), window, column, lane.rows - 1) {
+      at = gutter_columns + column
+      if dots is some(glyph) {
+        lane.put(at, row + 1, "{glyph}", Style { ..style, background: line?.tint else theme.paper })
+      } else if line is some(crossing) {
+        lane.put(at, row + 1, crossing.glyph, theme.ink(crossing.color))
+      }
+    }
+  }
+}
+
+fn cursor_column(app: App, window: Window) -> Int {
+  window.column_of(app.timeline.cursor) else panic("the cursor is always in view")
+}
+
+fn draw_axis(edit frame: Frame, row: Int, window: Window) {
+  frame.put(0, row, "seconds", theme.muted)
+  frame.put(gutter_columns, row, "─".repeat(window.columns), theme.faint)
+
+  column_ms = window.scale * sample_ms
+  step_ms = tick_steps_ms.first_where(ms => ms >= min_tick_columns * column_ms)
+    else panic("the layout leaves enough columns")
+  for tick in 0..(sample_count * sample_ms).ceil_div(step_ms) {
+    ms = tick * step_ms
+    column = window.column_of(ms / sample_ms) else continue
+    label = if step_ms < 1000 { format.seconds(ms).trim_suffix("0") } else { "{ms / 1000}" }
+    fits = column + label.size < window.columns
+    frame.put(gutter_columns + column, row, if fits { "┴{label}" } else { "┴" }, theme.muted)
+  }
+}
