@@ -1,5 +1,7 @@
 // The exercise in progress, and what the student can do to it. The screen sees the quake only
 // through this module.
+import ./earth { Phase }
+import ./locate { Fit, Pick }
 import ./network { Network, StationIndex, station_count }
 import ./quake { Quake, QuakeNumber }
 import ./record { Sample }
@@ -13,19 +15,33 @@ pub type Action =
   | slide(i8)
   | move_to(Sample)
   | zoom(Zoom)
+  | mark(Phase)
+  | erase
 
 pub type App {
   pub readonly number: QuakeNumber,
   pub readonly selected: StationIndex = 0,
   pub readonly timeline: Timeline = Timeline(),
+  // The picks are kept only in here, so the fit can't fall behind them.
+  pub readonly fit: Fit,
   quake: Quake,
 }
 
-pub fn App.new(number: QuakeNumber) -> App { App { number, quake: Quake(number) } }
+pub fn App.new(number: QuakeNumber) -> App { App { number, fit: Fit([]), quake: Quake(number) } }
 
 pub fn App.stations(self) -> Network { @quake.stations }
 
 pub fn App.trace(self, station: StationIndex) -> read Trace { @quake.traces[station] }
+
+pub fn App.pick(self, station: StationIndex, phase: Phase) -> Pick? {
+  place = @quake.stations[station]
+  @fit.picks.first_where(pick => pick.is_for(place, phase))
+}
+
+pub fn App.predicted_ms(self, station: StationIndex, phase: Phase) -> Int? {
+  estimate = try @fit.estimate()
+  estimate.arrival_ms(@quake.stations[station], phase)
+}
 
 // `columns` is the width of the traces on the screen.
 pub fn App.apply(edit self, action: Action, columns: Columns) {
@@ -36,5 +52,19 @@ pub fn App.apply(edit self, action: Action, columns: Columns) {
     :slide(steps) => @timeline.slide(steps, columns)
     :move_to(sample) => @timeline.move_to(sample, columns)
     :zoom(zoom) => @timeline.zoom(zoom, columns)
+    :mark(phase) => @mark(phase)
+    :erase => @erase_nearest()
   }
+}
+
+fn App.mark(edit self, phase: Phase) {
+  station = @quake.stations[@selected]
+  others = @fit.picks.filter(pick => not pick.is_for(station, phase))
+  @fit = Fit(others + [Pick { station, phase, sample: @timeline.cursor }])
+}
+
+fn App.erase_nearest(edit self) {
+  here = Phase.all.filter_map(phase => @pick(@selected, phase))
+  nearest = here.min_by(pick => (pick.sample - @timeline.cursor).abs()) else return
+  @fit = Fit(@fit.picks.filter(pick => pick != nearest))
 }

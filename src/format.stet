@@ -7,6 +7,20 @@ pub fn seconds(ms: Int) -> Text {
   "{sign}{hundredths / 100}.{(hundredths % 100).zero_pad(2)}"
 }
 
+// Signed seconds in five columns, so a large one has fewer decimals.
+pub fn offset(ms: Int) -> Text {
+  digits = if ms.abs() < 9995 { seconds(ms.abs()) } else { "{(ms.abs() + 500) / 1000}s" }
+  (if ms <= -5 { "-" } else { "+" }) + digits
+}
+
+test offset {
+  -4      => "+0.00"
+  -120    => "-0.12"
+  9994    => "+9.99"
+  9995    => "+10s"
+  -61_700 => "-62s"
+}
+
 test seconds {
   0      => "0.00"
   12_340 => "12.34"

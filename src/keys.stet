@@ -26,4 +26,7 @@ pub const bindings = [
   Binding { keys: [:char('+'), :char('=')], action: :zoom(:closer) },
   Binding { keys: [:char('-')], action: :zoom(:farther) },
   Binding { keys: [:char('0')], action: :zoom(:whole_record) },
+  Binding { keys: [:char('p'), :char('P')], action: :mark(:p) },
+  Binding { keys: [:char('s'), :char('S')], action: :mark(:s) },
+  Binding { keys: [:char('x'), :backspace, :delete], action: :erase },
 ]

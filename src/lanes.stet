@@ -1,8 +1,10 @@
 // The left of the screen: a lane for each station, above a time axis.
-import extra/tui { Color, Frame, Style }
+import extra/tui { Color, Frame, Run, Style }
 import ./app { App }
+import ./earth { Phase }
 import ./format
 import ./layout { Layout, gutter_columns }
+import ./marks { Line }
 import ./network { StationIndex, station_count }
 import ./plot
 import ./record { sample_count, sample_ms }
@@ -11,9 +13,6 @@ import ./timeline { Window }
 
 const tick_steps_ms = [200, 500, 1000, 2000, 5000, 10_000, 20_000, 40_000]
 const min_tick_columns = 8
-
-// A vertical line through a lane. It tints the trace where the two cross, and never covers it.
-data Line { column: Int, glyph: Text, color: Color, tint: Color }
 
 pub fn draw(edit frame: Frame, app: App, layout: Layout) {
   window = app.timeline.window(layout.trace_columns)
@@ -27,6 +26,7 @@ pub fn draw(edit frame: Frame, app: App, layout: Layout) {
 
   draw_axis(edit frame, top, window)
   frame.put(gutter_columns + cursor_column(app, window), top, "▲", theme.bright)
+  for phase in Phase.all { frame.put_row(0, top + 1 + Int(phase), readout(app, phase)) }
 }
 
 // The first row is a heading, and the trace has the rest.
@@ -35,10 +35,21 @@ fn draw_lane(edit lane: Frame, app: App, station: StationIndex, window: Window) 
   name_style = if is_selected { Style { ..theme.bright, reverse: true } } else { theme.plain }
   lane.put(0, 0, " Sta {station + 1} ", name_style)
 
-  var lines = List<Line>()
+  for phase in Phase.all {
+    lane.put_row(1, 1 + Int(phase), [residual(app, station, phase)])
+  }
+
+  var lines = marks.lines(app, station, window)
+  marks.draw_letters(edit lane, lines, window)
   if is_selected {
     column = cursor_column(app, window)
-    lines.push(Line { column, glyph: "│", color: theme.bright.color, tint: :numbered(240) })
+    lines.insert(0, Line {
+      column,
+      glyph: "│",
+      color: theme.bright.color,
+      tint: :numbered(240),
+      letter: "",
+    })
   }
 
   style = if is_selected { theme.bright } else { theme.muted }
@@ -53,6 +64,32 @@ fn draw_lane(edit lane: Frame, app: App, station: StationIndex, window: Window) 
       }
     }
   }
+}
+
+// How late the pick is against the prediction, which shows at a glance which pick is off.
+fn residual(app: App, station: StationIndex, phase: Phase) -> Run {
+  pick = app.pick(station, phase) else return Run { text: "{phase.letter} ·", style: theme.faint }
+  value = if app.fit.estimate() is some(estimate) {
+    format.offset(estimate.residual_ms(pick))
+  } else {
+    " set"
+  }
+
+  Run { text: "{phase.letter}{value}", style: theme.ink(theme.phase_color(phase)) }
+}
+
+// The selected station's times in figures. It's also the key to the marks' letters.
+fn readout(app: App, phase: Phase) -> List<Run> {
+  picked_ms = app.pick(app.selected, phase)?.time_ms()
+  [
+    time_run("{phase.letter} picked", picked_ms, theme.phase_color(phase)),
+    time_run("{phase.name} predicted", app.predicted_ms(app.selected, phase), theme.predicted),
+  ]
+}
+
+fn time_run(label: Str, time_ms: Int?, color: Color) -> Run {
+  ms = time_ms else return Run { text: "{label} -       ", style: theme.muted }
+  Run { text: "{label} {format.seconds(ms).pad_end(7)} ", style: theme.ink(color) }
 }
 
 fn cursor_column(app: App, window: Window) -> Int {

@@ -8,6 +8,10 @@ pub data Pick { station: Place, phase: Phase, sample: Sample }
 
 pub fn Pick.time_ms(self) -> Int { @sample * sample_ms }
 
+pub fn Pick.is_for(self, station: Place, phase: Phase) -> Bool {
+  @station == station and @phase == phase
+}
+
 // Where and when a quake began.
 pub data Source { epicenter: Place, origin_ms: Int }
 

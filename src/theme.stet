@@ -1,13 +1,28 @@
 // The colors. The screen paints its own dark background, so they read the same on any terminal.
 // Nothing is told by color alone.
 import extra/tui { Color, Frame, Style }
+import ./earth { Phase }
 
 pub const paper: Color = :numbered(233)
+
+pub const predicted: Color = :numbered(183)
+pub const predicted_tint: Color = :numbered(53)
 
 pub const plain = ink(:numbered(252))
 pub const muted = ink(:numbered(245))
 pub const faint = ink(:numbered(239))
 pub const bright = Style { ..ink(:numbered(231)), bold: true }
+
+pub table phase_color(phase: Phase) -> Color {
+  :p => :numbered(81)
+  :s => :numbered(215)
+}
+
+// A dark shade of each, to go behind a trace.
+pub table phase_tint(phase: Phase) -> Color {
+  :p => :numbered(25)
+  :s => :numbered(130)
+}
 
 pub fn ink(color: Color) -> Style { Style { color, background: paper } }
 

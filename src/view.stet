@@ -9,7 +9,14 @@ import ./layout { Layout, gutter_columns, min_columns, min_rows }
 import ./record { sample_ms }
 import ./theme
 
-const key_hints = [("↑↓", "station"), ("←→", "cursor"), ("+-", "zoom"), ("q", "quit")]
+const key_hints = [
+  ("↑↓", "station"),
+  ("←→", "cursor"),
+  ("+-", "zoom"),
+  ("p s", "pick"),
+  ("x", "erase"),
+  ("q", "quit"),
+]
 
 // This runs several times for each key, so the state changes only inside a handler.
 pub fn show(edit app: App) {

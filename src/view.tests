@@ -1,4 +1,5 @@
 // A Session runs the view with no terminal.
+import ./timeline { Zoom }
 
 const up = "\x1b[A"
 const down = "\x1b[B"
@@ -57,4 +58,62 @@ test "a small terminal asks for more room, and keeps the student's place" {
   expect player.press("l").text().contains("at least 80 by 24")
   player.session.resize((80, 24))
   expect player.press("").text() == before
+}
+
+// The characters of the selected station's lane at 80 by 24, if that's the first station.
+fn first_lane(frame: Frame) -> List<List<Char>> {
+  frame.text().lines()[1..8].map(line => line.pad_end(200).char_list()[8..48].map(char => char))
+}
+
+test "a pick is marked where the cursor was" {
+  var player = Player()
+  frame = player.press("Lplllsl")
+  expect frame.text().contains("P picked 16.00") and frame.text().contains("S picked 22.00")
+  expect first_lane(frame)[0].find('P') == 8 and first_lane(frame)[0].find('S') == 11
+  expect player.press("x").text().contains("S picked -")
+}
+
+test "predictions appear on every trace with the second pick" {
+  expect screen_after("Lp").contains("p predicted -")
+  screen = screen_after("Lplllsl")
+  expect screen.contains("p predicted 16.0") and screen.contains("s predicted 2")
+  headings = screen.lines().filter(line => line.starts_with(" Sta "))
+  expect headings.size == 5 and headings.all(line => line.char_list().first_items(48).has('p'))
+}
+
+test "marks in one column all keep their letters" {
+  var player = Player()
+  heading = first_lane(player.press("L++++++pls0"))[0]
+  expect heading[8] == 'P' and ['S', 'p', 's'].all(letter => heading[6..=11].has(letter))
+}
+
+test "no mark or cursor covers any of the trace" {
+  var unmarked = Player(), marked = Player()
+  before = first_lane(unmarked.press(end))
+  after = first_lane(marked.press("lplslllllllll".repeat(each(1, 2, 3))))
+  for row, line in before {
+    for column, char in line {
+      if Int(char) is 0x2801..=0x28ff { expect after[row][column] == char }
+    }
+  }
+}
+
+test "zooming and resizing never shift a pick" (zooms: List<Zoom>, extra_columns: u8) {
+  var player = Player()
+  _ = player.press("L++++++lllp")
+  player.session.resize((80 + Int(extra_columns), 24))
+  for zoom in zooms.first_items(12) {
+    frame = player.press(match zoom {
+      :closer => "+"
+      :farther => "-"
+      :whole_record => "0"
+    })
+
+    expect frame.text().contains("P picked 16.06") and frame.text().contains("cursor 16.06")
+
+    // The cursor hasn't moved, so the pick's letter is still right above it.
+    lines = frame.text().lines()
+    axis = lines.first_where(line => line.starts_with("seconds")) else panic("there's no axis")
+    expect lines[1].char_list().find('P') == axis.char_list().find('▲')
+  }
 }

@@ -1,0 +1,50 @@
+type Actions = List<Action> where it.size <= 12
+
+const columns = 40
+
+fn App.mark_at(edit self, station: StationIndex, phase: Phase, sample: Sample) {
+  for action in [Action.select(station), :move_to(sample), :mark(phase)] { @apply(action, columns) }
+}
+
+test "a new pick replaces the old one, which no longer counts" {
+  var app = App(1), fresh = App(1)
+  app.mark_at(0, :p, 3000)
+  app.mark_at(1, :p, 700)
+  app.mark_at(0, :p, 600)
+  fresh.mark_at(0, :p, 600)
+  fresh.mark_at(1, :p, 700)
+  expect app.fit.picks.size == 2 and app.fit.best == fresh.fit.best
+}
+
+test "erasing takes the selected station's pick that's nearest the cursor" {
+  var app = App(1)
+  app.mark_at(0, :p, 500)
+  app.mark_at(0, :s, 900)
+  app.mark_at(1, :p, 800)
+  for action in [Action.select(0), :erase] { app.apply(action, columns) }
+  expect app.pick(0, :s) is none and app.pick(0, :p)?.sample == 500
+
+  for _ in 0..2 { app.apply(:erase, columns) }
+  expect app.fit.picks.size == 1 and app.pick(1, :p)?.sample == 800
+  expect app.predicted_ms(1, :p) is none
+}
+
+test "the fit has just the picks that a plain model has" (actions: Actions) {
+  var app = App(1), model = Map<(Int, Phase), Int>()
+  for action in actions {
+    (station, cursor) = (app.selected, app.timeline.cursor)
+    app.apply(action, columns)
+    if action is :mark(phase) { model[(station, phase)] = cursor }
+    if action is :erase {
+      here = model.entry_list().filter(entry => entry.key.0 == station)
+      if here.min_by(entry => ((entry.value - cursor).abs(), Int(entry.key.1))) is some(nearest) {
+        _ = model.swap_remove(nearest.key)
+      }
+    }
+
+    expect app.fit.picks.size == model.size
+    for (index, phase), sample in model {
+      expect app.fit.picks.has(Pick { station: app.stations()[index], phase, sample })
+    }
+  }
+}
