@@ -32,7 +32,7 @@ pub fn draw(edit frame: Frame, app: App, layout: Layout) {
 // The first row is a heading, and the trace has the rest.
 fn draw_lane(edit lane: Frame, app: App, station: StationIndex, window: Window) {
   is_selected = station == app.selected
-  name_style = if is_selected { Style { ..theme.bright, reverse: true } } else { theme.plain }
+  name_style = if is_selected { theme.badge(theme.bright.color) } else { theme.plain }
   lane.put(0, 0, " Sta {station + 1} ", name_style)
 
   for phase in Phase.all {

@@ -7,6 +7,7 @@ pub const paper: Color = :numbered(233)
 
 pub const predicted: Color = :numbered(183)
 pub const predicted_tint: Color = :numbered(53)
+pub const estimate: Color = :numbered(203)
 
 pub const plain = ink(:numbered(252))
 pub const muted = ink(:numbered(245))
@@ -25,6 +26,9 @@ pub table phase_tint(phase: Phase) -> Color {
 }
 
 pub fn ink(color: Color) -> Style { Style { color, background: paper } }
+
+// Dark text in a solid block, which stays solid on a terminal with no color.
+pub fn badge(color: Color) -> Style { Style { ..ink(color), bold: true, reverse: true } }
 
 pub fn blank(size: (Size, Size)) -> Frame {
   var frame = Frame.new(size)

@@ -1,0 +1,124 @@
+// Draws the map, shaded by how well each place fits the picks. A cell holds two square pixels, one
+// above the other.
+import extra/tui { Color, Frame, Style }
+import ./app { App }
+import ./doubt
+import ./earth { Km, Phase, Place, map_km }
+import ./locate { Fit }
+import ./theme
+
+// The places that fit are solid blocks and the near misses are dotted, so both show without color.
+// `tolerances` is how much worse than the best a shade's places may fit.
+table Shade | tolerances: Int? | color: Color   | texture: Str {
+  plausible | 1                | :numbered(229) | " "
+  close     | 4                | :numbered(72)  | "·"
+  fair      | 16               | :numbered(30)  | " "
+  poor      | 64               | :numbered(24)  | " "
+  bad       | 256              | :numbered(17)  | " "
+  ruled_out | none             | :numbered(234) | " "
+}
+
+// How many pixels there are to a side.
+type Side = Size where it >= 1
+
+pub fn draw(edit frame: Frame, app: App, is_trusted: Bool) {
+  side: Side = frame.columns
+  shades = List.filled_by(side, y => List.filled_by(side, x => shade_of(app.fit, x, y, side)))
+  for row in 0..frame.rows {
+    for column in 0..side {
+      (upper, lower) = halves(shades, column, row)
+      draw_cell(edit frame, column, row, upper, lower)
+    }
+  }
+
+  for index, station in app.stations() {
+    is_picked = Phase.all.any(phase => app.pick(index, phase) is not none)
+    glyph = if is_picked { "▲" } else { "△" }
+    (column, row) = cell_of(station, side)
+    put_marker(edit frame, shades, column, row, glyph)
+    put_marker(
+      edit frame,
+      shades,
+      column + 1,
+      row,
+      "{index + 1}",
+      is_underlined: index == app.selected,
+    )
+  }
+
+  if app.fit.estimate() is some(estimate) {
+    (column, row) = cell_of(estimate.epicenter, side)
+    frame.put(column, row, estimate_glyph(is_trusted), theme.badge(theme.estimate))
+  }
+}
+
+pub fn estimate_glyph(is_trusted: Bool) -> Str {
+  if is_trusted { "+" } else { "?" }
+}
+
+fn pixel_of(km: Km, side: Side) -> Int { km * side / map_km }
+
+// The first grid line that a pixel touches, and the one after its last.
+fn kms_in(pixel: Int, side: Side) -> (Int, Int) {
+  (pixel * map_km / side, ((pixel + 1) * map_km).ceil_div(side))
+}
+
+fn cell_of(place: Place, side: Side) -> (Int, Int) {
+  (pixel_of(place.east, side), (side - 1 - pixel_of(place.north, side)) / 2)
+}
+
+fn halves(shades: [List<Shade>], column: Int, row: Int) -> (Shade, Shade) {
+  upper = shades.size - 1 - 2 * row
+  (shades[upper][column], shades[upper - 1][column])
+}
+
+// A pixel takes the shade of the best place in it, so a thin band of good fit can't fall between
+// pixels.
+fn shade_of(fit: Fit, x: Int, y: Int, side: Side) -> Shade {
+  if fit.picks.is_empty() { return :ruled_out }
+  excess = least_misfit_in(fit, kms_in(x, side), kms_in(y, side)) - fit.least_misfit()
+  tolerance = doubt.tolerance(fit)
+  Shade.all.first_where(shade => shade.tolerances is some(limit) and excess <= limit * tolerance)
+    else :ruled_out
+}
+
+fn least_misfit_in(fit: Fit, easts: (Int, Int), norths: (Int, Int)) -> Int {
+  var least = fit.misfit(Place { east: easts.0, north: norths.0 })
+  for north in norths.0..norths.1 {
+    for east in easts.0..easts.1 { least = min(least, fit.misfit(Place { east, north })) }
+  }
+
+  least
+}
+
+fn draw_cell(edit frame: Frame, column: Int, row: Int, upper: Shade, lower: Shade) {
+  better = if Int(upper) <= Int(lower) { upper } else { lower }
+  (glyph, style) = match (upper, lower) {
+    (:plausible, :plausible) => ("█", Style { color: upper.color, background: upper.color })
+    (:plausible, _) => ("▀", Style { color: upper.color, background: lower.color })
+    (_, :plausible) => ("▄", Style { color: lower.color, background: upper.color })
+    else => (better.texture, Style { color: Shade.plausible.color, background: better.color })
+  }
+
+  frame.put(column, row, glyph, style)
+}
+
+// A marker on a plausible cell is cut out of a solid block, so that it doesn't hide the fit.
+fn put_marker(
+  edit frame: Frame,
+  shades: [List<Shade>],
+  column: Int,
+  row: Int,
+  glyph: Str,
+  is_underlined: Bool = false,
+) {
+  (upper, lower) = halves(shades, column, row)
+  better = if Int(upper) <= Int(lower) { upper } else { lower }
+  style = if better is :plausible {
+    theme.badge(better.color)
+  } else {
+    Style { ..theme.bright, background: better.color }
+  }
+
+  frame.put(column, row, glyph, Style { ..style, underline: is_underlined })
+}
