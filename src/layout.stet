@@ -28,6 +28,8 @@ pub fn Layout.of_screen(columns: Size, rows: Size) -> Layout? {
   Layout { rows: body_rows, trace_columns: columns - gutter_columns - 2 - panel_columns, map_rows }
 }
 
+pub fn Layout.panel_columns(self) -> Size { 2 * @map_rows + 2 }
+
 // The selected station gets about twice the height of the others.
 pub fn Layout.lane_rows(self, station: StationIndex, selected: StationIndex) -> Size {
   available = @rows - rows_below_lanes

@@ -9,13 +9,13 @@ import ./theme
 
 // The places that fit are solid blocks and the near misses are dotted, so both show without color.
 // `tolerances` is how much worse than the best a shade's places may fit.
-table Shade | tolerances: Int? | color: Color   | texture: Str {
-  plausible | 1                | :numbered(229) | " "
-  close     | 4                | :numbered(72)  | "·"
-  fair      | 16               | :numbered(30)  | " "
-  poor      | 64               | :numbered(24)  | " "
-  bad       | 256              | :numbered(17)  | " "
-  ruled_out | none             | :numbered(234) | " "
+table Shade | tolerances: Int? | color: Color    | texture: Str {
+  plausible | 1                | theme.plausible | " "
+  close     | 4                | :numbered(72)   | "·"
+  fair      | 16               | :numbered(30)   | " "
+  poor      | 64               | :numbered(24)   | " "
+  bad       | 256              | :numbered(17)   | " "
+  ruled_out | none             | :numbered(234)  | " "
 }
 
 // How many pixels there are to a side.

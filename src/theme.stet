@@ -7,6 +7,9 @@ pub const paper: Color = :numbered(233)
 
 pub const predicted: Color = :numbered(183)
 pub const predicted_tint: Color = :numbered(53)
+pub const plausible: Color = :numbered(229)
+pub const trusted: Color = :numbered(114)
+pub const doubtful: Color = :numbered(208)
 pub const estimate: Color = :numbered(203)
 
 pub const plain = ink(:numbered(252))

@@ -2,12 +2,11 @@
 import extra/term_ui as ui
 import extra/tui { Frame, Run }
 import ./app { App }
-import ./doubt
 import ./format
 import ./keys
 import ./lanes
 import ./layout { Layout, gutter_columns, min_columns, min_rows }
-import ./map
+import ./panel
 import ./record { sample_ms }
 import ./theme
 
@@ -50,8 +49,8 @@ fn draw(edit frame: Frame, app: App, layout: Layout) {
   lanes.draw(edit left, app, layout)
   frame.put_frame(0, 1, left)
 
-  var right = theme.blank((2 * layout.map_rows, layout.map_rows))
-  map.draw(edit right, app, is_trusted: doubt.assess(app.fit).verdict is :located)
+  var right = theme.blank((layout.panel_columns(), layout.rows))
+  panel.draw(edit right, app, layout)
   frame.put_frame(frame.columns - right.columns, 1, right)
 
   frame.put_row(0, frame.rows - 1, hints())

@@ -1,4 +1,8 @@
 // A Session runs the view with no terminal.
+import ./earth { Phase }
+import ./network { StationIndex }
+import ./perfect
+import ./quake { Quake }
 import ./timeline { Zoom }
 
 const up = "\x1b[A"
@@ -116,4 +120,47 @@ test "zooming and resizing never shift a pick" (zooms: List<Zoom>, extra_columns
     axis = lines.first_where(line => line.starts_with("seconds")) else panic("there's no axis")
     expect lines[1].char_list().find('P') == axis.char_list().find('▲')
   }
+}
+
+// Puts the cursor on a true arrival, or some samples after it, and presses the key for its phase.
+fn Player.pick(edit self, station: StationIndex, phase: Phase, late: Int = 0) -> Text {
+  quake = Quake(@app.number)
+  sample = perfect.pick(quake.source, quake.stations[station], phase).sample + late
+  @app.apply(:move_to(sample), 40)
+  @press("{station + 1}{phase.name}").text()
+}
+
+test "the map is in doubt until there are enough picks" {
+  var player = Player()
+  expect player.press("").text().contains("UNSURE: TOO FEW PICKS")
+  expect player.pick(0, :p).contains("You have 1 from 1.")
+  expect player.pick(0, :s).contains("UNSURE: TOO FEW PICKS")
+  expect player.pick(1, :p).contains("UNSURE: TOO FEW PICKS")
+  expect player.pick(1, :s).contains("You have 4 from 2.")
+  for station in 2..5 { _ = player.pick(station, :p) }
+  screen = player.pick(4, :s)
+  expect screen.contains("LOCATED") and not screen.contains("UNSURE")
+}
+
+test "a bad pick brings the doubt back, and erasing it clears that" {
+  var player = Player()
+  for station in 0..5 {
+    for phase in Phase.all { _ = player.pick(station, phase) }
+  }
+
+  expect player.pick(2, :p, late: 250).contains("UNSURE: PICKS DISAGREE")
+  expect player.press("x").text().contains("LOCATED")
+}
+
+// Its first four stations stand in a line.
+const mirrored_quake = 8
+
+test "a mirror image is flagged until a station off the line is picked" {
+  var player = Player(App(mirrored_quake))
+  for station in 0..4 {
+    for phase in Phase.all { _ = player.pick(station, phase) }
+  }
+
+  expect player.press("").text().contains("UNSURE: FAR PLACES FIT TOO")
+  expect player.pick(4, :p).contains("LOCATED")
 }

@@ -1,0 +1,79 @@
+// The right of the screen: the map, framed by a verdict on the picks, with the figures below it.
+import extra/tui { Color, Frame, Style }
+import ./app { App }
+import ./doubt { Assessment, Verdict, min_picks, min_stations }
+import ./earth { map_km }
+import ./format
+import ./layout { Layout }
+import ./locate { Fit, Source }
+import ./map
+import ./theme
+
+table headline(verdict: Verdict) -> Str {
+  :too_few     => "UNSURE: TOO FEW PICKS"
+  :conflicting => "UNSURE: PICKS DISAGREE"
+  :ambiguous   => "UNSURE: FAR PLACES FIT TOO"
+  :at_edge     => "UNSURE: AT THE MAP'S EDGE"
+  :located     => "LOCATED"
+}
+
+pub fn draw(edit frame: Frame, app: App, layout: Layout) {
+  assessment = doubt.assess(app.fit)
+  is_trusted = assessment.verdict is :located
+  color = if is_trusted { theme.trusted } else { theme.doubtful }
+
+  var chart = theme.blank((2 * layout.map_rows, layout.map_rows))
+  map.draw(edit chart, app, is_trusted)
+  frame.put_frame(1, 1, chart)
+  draw_border(edit frame, chart.rows, headline(assessment.verdict), color)
+
+  top = chart.rows + 2
+  for row, line in advice(app.fit, assessment) { frame.put(0, top + row, line, theme.ink(color)) }
+  if app.fit.estimate() is some(estimate) {
+    draw_source(edit frame, top + 2, map.estimate_glyph(is_trusted), theme.estimate, estimate)
+  }
+}
+
+fn draw_border(edit frame: Frame, map_rows: Size, title: Str, color: Color) {
+  style = theme.ink(color)
+  indent = " ".repeat((frame.columns - title.size) / 2)
+  frame.put(0, 0, (indent + title).pad_end(frame.columns), theme.badge(color))
+  for row in 1..=map_rows {
+    frame.put(0, row, "│", style)
+    frame.put(frame.columns - 1, row, "│", style)
+  }
+
+  bottom = map_rows + 1
+  frame.put(0, bottom, "└" + "─".repeat(frame.columns - 2) + "┘", style)
+  frame.put(1, bottom, " █ fits ", theme.ink(theme.plausible))
+  scale = " N↑ {map_km} km wide "
+  frame.put(frame.columns - 1 - scale.char_count(), bottom, scale, theme.muted)
+}
+
+// Two lines, which fit the narrowest panel.
+fn advice(fit: Fit, assessment: Assessment) -> [Text; 2] {
+  reach_km = assessment.farthest.distance_km(fit.best.epicenter).ceil().to_fixed(0)
+  match assessment.verdict {
+    :too_few if fit.picks.is_empty() => [
+      "Slide to where a trace first",
+      "jumps, zoom in, and press p.",
+    ]
+    :too_few => [
+      "Needs {min_picks} picks from {min_stations} stations.",
+      "You have {fit.picks.size} from {doubt.station_count(fit)}.",
+    ]
+    :conflicting => [
+      "They scatter by {format.seconds(doubt.scatter(fit).isqrt())} s.",
+      "Zoom in and check each one.",
+    ]
+    :ambiguous => ["Places up to {reach_km} km from ? fit", "about as well as it does."]
+    :at_edge => ["A better fit may lie beyond", "the edge of the map."]
+    :located => ["Every place that fits is", "within {reach_km} km of the +."]
+  }
+}
+
+fn draw_source(edit frame: Frame, row: Int, glyph: Str, color: Color, source: Source) {
+  frame.put(0, row, glyph, theme.badge(color))
+  frame.put(2, row, "{source.epicenter.east} km E, {source.epicenter.north} km N", theme.plain)
+  frame.put(2, row + 1, "origin {format.seconds(source.origin_ms)} s", theme.plain)
+}
