@@ -1,7 +1,7 @@
 // The exercise in progress, and what the student can do to it. The screen sees the quake only
 // through this module.
 import ./earth { Phase }
-import ./locate { Fit, Pick }
+import ./locate { Fit, Pick, Source }
 import ./network { Network, StationIndex, station_count }
 import ./quake { Quake, QuakeNumber }
 import ./record { Sample }
@@ -17,6 +17,7 @@ pub type Action =
   | zoom(Zoom)
   | mark(Phase)
   | erase
+  | toggle_answer
 
 pub type App {
   pub readonly number: QuakeNumber,
@@ -24,6 +25,7 @@ pub type App {
   pub readonly timeline: Timeline = Timeline(),
   // The picks are kept only in here, so the fit can't fall behind them.
   pub readonly fit: Fit,
+  pub readonly is_revealed: Bool = false,
   quake: Quake,
 }
 
@@ -32,6 +34,18 @@ pub fn App.new(number: QuakeNumber) -> App { App { number, fit: Fit([]), quake: 
 pub fn App.stations(self) -> Network { @quake.stations }
 
 pub fn App.trace(self, station: StationIndex) -> read Trace { @quake.traces[station] }
+
+// The only way that the true location and origin time leave this module.
+pub fn App.answer(self) -> Source? {
+  claim result == if @is_revealed { @quake.source } else { none }
+
+  if @is_revealed { @quake.source } else { none }
+}
+
+pub fn App.true_ms(self, station: StationIndex, phase: Phase) -> Int? {
+  answer = try @answer()
+  answer.arrival_ms(@quake.stations[station], phase)
+}
 
 pub fn App.pick(self, station: StationIndex, phase: Phase) -> Pick? {
   place = @quake.stations[station]
@@ -54,6 +68,7 @@ pub fn App.apply(edit self, action: Action, columns: Columns) {
     :zoom(zoom) => @timeline.zoom(zoom, columns)
     :mark(phase) => @mark(phase)
     :erase => @erase_nearest()
+    :toggle_answer => @is_revealed = not @is_revealed
   }
 }
 

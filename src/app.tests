@@ -48,3 +48,8 @@ test "the fit has just the picks that a plain model has" (actions: Actions) {
     }
   }
 }
+
+// The same exercise, with another source behind it.
+pub fn with_source(app: App, source: Source) -> App {
+  App { ..app, quake: Quake { ..app.quake, source } }
+}

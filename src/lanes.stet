@@ -81,15 +81,21 @@ fn residual(app: App, station: StationIndex, phase: Phase) -> Run {
 // The selected station's times in figures. It's also the key to the marks' letters.
 fn readout(app: App, phase: Phase) -> List<Run> {
   picked_ms = app.pick(app.selected, phase)?.time_ms()
-  [
+  var runs: List<Run> = [
     time_run("{phase.letter} picked", picked_ms, theme.phase_color(phase)),
     time_run("{phase.name} predicted", app.predicted_ms(app.selected, phase), theme.predicted),
   ]
+
+  if app.true_ms(app.selected, phase) is some(ms) {
+    runs.push(time_run("{theme.truth_glyph} true", ms, theme.truth))
+  }
+
+  runs
 }
 
 fn time_run(label: Str, time_ms: Int?, color: Color) -> Run {
-  ms = time_ms else return Run { text: "{label} -       ", style: theme.muted }
-  Run { text: "{label} {format.seconds(ms).pad_end(7)} ", style: theme.ink(color) }
+  ms = time_ms else return Run { text: "{label} -      ", style: theme.muted }
+  Run { text: "{label} {format.seconds(ms).pad_end(6)} ", style: theme.ink(color) }
 }
 
 fn cursor_column(app: App, window: Window) -> Int {

@@ -50,6 +50,14 @@ pub fn draw(edit frame: Frame, app: App, is_trusted: Bool) {
     (column, row) = cell_of(estimate.epicenter, side)
     frame.put(column, row, estimate_glyph(is_trusted), theme.badge(theme.estimate))
   }
+
+  // If the two share a cell, the star takes the estimate's color to show that.
+  if app.answer() is some(answer) {
+    cell = cell_of(answer.epicenter, side)
+    is_shared = app.fit.estimate() is some(estimate) and cell_of(estimate.epicenter, side) == cell
+    color = if is_shared { theme.estimate } else { theme.truth }
+    frame.put(cell.0, cell.1, theme.truth_glyph, theme.badge(color))
+  }
 }
 
 pub fn estimate_glyph(is_trusted: Bool) -> Str {

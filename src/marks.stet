@@ -27,6 +27,18 @@ pub fn lines(app: App, station: StationIndex, window: Window) -> List<Line> {
   }
 
   for phase in Phase.all {
+    if app.true_ms(station, phase) is some(ms) and column_at(ms, window) is some(column) {
+      lines.push(Line {
+        column,
+        glyph: "│",
+        color: theme.truth,
+        tint: theme.truth_tint,
+        letter: theme.truth_glyph,
+      })
+    }
+  }
+
+  for phase in Phase.all {
     if app.predicted_ms(station, phase) is some(ms) and column_at(ms, window) is some(column) {
       lines.push(Line {
         column,

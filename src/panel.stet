@@ -32,6 +32,14 @@ pub fn draw(edit frame: Frame, app: App, layout: Layout) {
   if app.fit.estimate() is some(estimate) {
     draw_source(edit frame, top + 2, map.estimate_glyph(is_trusted), theme.estimate, estimate)
   }
+
+  if app.answer() is some(answer) {
+    draw_source(edit frame, top + 4, theme.truth_glyph, theme.truth, answer)
+    if app.fit.estimate() is some(estimate) {
+      miss_km = estimate.epicenter.distance_km(answer.epicenter)
+      frame.append(", {miss_km.to_fixed(0)} km away", theme.ink(theme.truth))
+    }
+  }
 }
 
 fn draw_border(edit frame: Frame, map_rows: Size, title: Str, color: Color) {

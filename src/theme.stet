@@ -7,10 +7,14 @@ pub const paper: Color = :numbered(233)
 
 pub const predicted: Color = :numbered(183)
 pub const predicted_tint: Color = :numbered(53)
+pub const truth: Color = :numbered(47)
+pub const truth_tint: Color = :numbered(22)
 pub const plausible: Color = :numbered(229)
 pub const trusted: Color = :numbered(114)
 pub const doubtful: Color = :numbered(208)
 pub const estimate: Color = :numbered(203)
+
+pub const truth_glyph = "★"
 
 pub const plain = ink(:numbered(252))
 pub const muted = ink(:numbered(245))

@@ -16,6 +16,7 @@ const key_hints = [
   ("+-", "zoom"),
   ("p s", "pick"),
   ("x", "erase"),
+  ("r", "reveal"),
   ("q", "quit"),
 ]
 

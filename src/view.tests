@@ -1,5 +1,7 @@
 // A Session runs the view with no terminal.
-import ./earth { Phase }
+import ./app
+import ./earth { Phase, Place }
+import ./locate { Source }
 import ./network { StationIndex }
 import ./perfect
 import ./quake { Quake }
@@ -163,4 +165,40 @@ test "a mirror image is flagged until a station off the line is picked" {
 
   expect player.press("").text().contains("UNSURE: FAR PLACES FIT TOO")
   expect player.pick(4, :p).contains("LOCATED")
+}
+
+test "r reveals the true location and arrival times, and hides them again" {
+  var player = Player(App(8))
+  for station in 0..5 { _ = player.pick(station, :p, late: 5 * station) }
+  before = player.press("1").text()
+  fit = player.app.fit
+  expect not before.contains("★")
+
+  // The quake is 125.82 km from the first station, counting its depth.
+  screen = player.press("r").text()
+  expect screen.contains("★ 53 km E, 136 km N") and screen.contains("origin 9.19 s, ")
+  expect screen.contains("★ true 30.16") and screen.contains("★ true 45.14")
+  expect screen.count("★") == 10 + 2 + 1 + 1  // Traces, readouts, the map and its caption.
+  expect player.app.fit == fit and player.press("r").text() == before
+}
+
+test "the answer can be revealed with no picks" {
+  expect screen_after("r").contains("★ 164 km E, 125 km N")
+}
+
+test "until the reveal, no key shows anything of the hidden source" (
+  choices: List<u8>,
+  other: Place,
+) {
+  var real = Player()
+  var decoy = Player(app.with_source(App(1), Source { epicenter: other, origin_ms: 1 }))
+  expect real.press("Lpls2p").runs() == decoy.press("Lpls2p").runs()
+  for choice in choices.first_items(12) {
+    events = real.session.active_events().filter(event => event is not :key(:char('r' | 'q'), _))
+    real.session.send_event(events[choice % events.size])
+    decoy.session.send_event(events[choice % events.size])
+    expect real.press("").runs() == decoy.press("").runs()
+  }
+
+  expect real.press("r").runs() != decoy.press("r").runs()
 }
