@@ -3,6 +3,7 @@
 import ./earth { Phase }
 import ./locate { Fit, Pick, Source }
 import ./network { Network, StationIndex, station_count }
+import ./quake
 import ./quake { Quake, QuakeNumber }
 import ./record { Sample }
 import ./timeline { Columns, Timeline, Zoom }
@@ -18,6 +19,7 @@ pub type Action =
   | mark(Phase)
   | erase
   | toggle_answer
+  | next_quake
 
 pub type App {
   pub readonly number: QuakeNumber,
@@ -57,6 +59,8 @@ pub fn App.predicted_ms(self, station: StationIndex, phase: Phase) -> Int? {
   estimate.arrival_ms(@quake.stations[station], phase)
 }
 
+pub fn App.has_unfinished_work(self) -> Bool { not @fit.picks.is_empty() and not @is_revealed }
+
 // `columns` is the width of the traces on the screen.
 pub fn App.apply(edit self, action: Action, columns: Columns) {
   match action {
@@ -69,6 +73,7 @@ pub fn App.apply(edit self, action: Action, columns: Columns) {
     :mark(phase) => @mark(phase)
     :erase => @erase_nearest()
     :toggle_answer => @is_revealed = not @is_revealed
+    :next_quake => self = App(quake.after(@number))
   }
 }
 

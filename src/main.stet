@@ -8,7 +8,7 @@ import terminal
 import extra/term_ui as ui
 import ./app { App }
 import ./quake { QuakeNumber }
-import ./view
+import ./view { Screen }
 
 // Locate an earthquake by marking wave arrivals on simulated station traces.
 data Options {
@@ -24,10 +24,10 @@ const random_quakes = 9999
 const time_to_stop = 5s
 
 // Takes over the terminal, runs the view until it ends, and then puts the terminal back.
-fn run_on_screen(edit app: App) -> ui.Ending {
+fn run_on_screen(edit state: Screen) -> ui.Ending {
   (ending, received) = terminal.full_screen(time_to_stop, screen => with ScreenIo = screen.io() {
     ui.run(
-      edit app,
+      edit state,
       ui.Options { uses_mouse: false },
       (edit draft, edit provider) => with ui.View = edit provider { view.show(edit draft) },
     )
@@ -40,8 +40,9 @@ fn run_on_screen(edit app: App) -> ui.Ending {
 
 fn main() -> u8 {
   options = cli.read<Options>("quake") catch e { return cli.report(e) }
-  var app = App(options.quake else (1 + Random.below(random_quakes)))
-  ending = run_on_screen(edit app) catch e {
+  number = options.quake else (1 + Random.below(random_quakes))
+  var state = Screen { app: App(number) }
+  ending = run_on_screen(edit state) catch e {
     return io.report(1, "quake: can't use the terminal: {e}")
   }
 

@@ -12,6 +12,10 @@ const latest_origin_ms = 10_000
 
 pub type QuakeNumber = Int where it >= 1
 
+pub fn after(number: QuakeNumber) -> QuakeNumber {
+  if number == Int.max_value() { 1 } else { number + 1 }
+}
+
 pub data Quake { source: Source, stations: Network, traces: List<Trace> }
   where traces.size == network.station_count
 

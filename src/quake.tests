@@ -12,6 +12,8 @@ test "a number always gives the same quake, and the next gives another" {
   expect Quake(7) == Quake(7) and Quake(7).source != Quake(8).source
 }
 
+expect after(7) == 8 and after(Int.max_value()) == 1
+
 test "the latest possible S wave is well within the record" {
   source = Source {
     epicenter: Place { east: margin_km, north: margin_km },

@@ -3,6 +3,7 @@ import extra/term_ui as ui
 import extra/tui { Frame, Run }
 import ./app { App }
 import ./format
+import ./help
 import ./keys
 import ./lanes
 import ./layout { Layout, gutter_columns, min_columns, min_rows }
@@ -15,32 +16,75 @@ const key_hints = [
   ("←→", "cursor"),
   ("+-", "zoom"),
   ("p s", "pick"),
-  ("x", "erase"),
+
   ("r", "reveal"),
+  ("n", "new"),
+  ("?", "help"),
   ("q", "quit"),
 ]
 
+type Dialog = help | confirm_next_quake
+
+pub data Screen { app: App, dialog: Dialog? = none }
+
 // This runs several times for each key, so the state changes only inside a handler.
-pub fn show(edit app: App) {
+pub fn show(edit screen: Screen) {
   ui.with_size((columns, rows) => {
     layout = Layout.of_screen(columns, rows) else return ui.text(
       "Make the terminal at least {min_columns} by {min_rows}, or press q to quit."
     )
 
-    handle_keys(edit app, layout)
-    ui.canvas((edit frame) => draw(edit frame, app, layout))
+    handle_keys(edit screen, layout)
+    ui.canvas((edit frame) => draw(edit frame, screen.app, layout))
+    match screen.dialog {
+      :help => help_dialog(edit screen)
+      :confirm_next_quake => next_quake_dialog(edit screen, layout)
+      none => {}
+    }
   })
 
   if ui.is_pressed(:char('q')) { ui.quit() }
 }
 
-fn handle_keys(edit app: App, layout: Layout) {
+fn handle_keys(edit screen: Screen, layout: Layout) {
   for binding in keys.bindings {
     for key in binding.keys {
-      if ui.is_pressed(key, mods: binding.mods) { app.apply(binding.action, layout.trace_columns) }
+      if ui.is_pressed(key, mods: binding.mods) {
+        screen.app.apply(binding.action, layout.trace_columns)
+      }
+    }
+  }
+
+  if ui.is_pressed(:char('?')) { screen.dialog = :help }
+  if ui.is_pressed(:char('n')) {
+    if screen.app.has_unfinished_work() {
+      screen.dialog = :confirm_next_quake
+    } else {
+      screen.app.apply(:next_quake, layout.trace_columns)
     }
   }
 }
+
+fn help_dialog(edit screen: Screen) {
+  ui.dialog("help", "How to locate a quake (Esc closes this)", width: :fit, () => {
+    help.show()
+    if is_dismissed() or ui.is_pressed(:char('?')) or ui.is_pressed(:enter) { screen.dialog = none }
+  })
+}
+
+fn next_quake_dialog(edit screen: Screen, layout: Layout) {
+  ui.dialog("next", "Go on to the next quake?", () => {
+    ui.text("Your picks will be lost. Press y to go on, or Esc to stay.")
+    if is_dismissed() or ui.is_pressed(:char('n')) { screen.dialog = none }
+    if ui.is_pressed(:char('y')) {
+      screen.app.apply(:next_quake, layout.trace_columns)
+      screen.dialog = none
+    }
+  })
+}
+
+// In a dialog, q only closes it, so that it can't cost the student their picks.
+fn is_dismissed() -> Bool { ui.is_pressed(:escape) or ui.is_pressed(:char('q')) }
 
 fn draw(edit frame: Frame, app: App, layout: Layout) {
   frame.put_frame(0, 0, theme.blank((frame.columns, frame.rows)))

@@ -12,18 +12,19 @@ const down = "\x1b[B"
 const right = "\x1b[C"
 const left = "\x1b[D"
 const shift_right = "\x1b[1;2C"
+const escape = "\x1b"
 const end = "\x1b[F"
 
-type Player { app: App, session: ui.Session }
+type Player { screen: Screen, session: ui.Session }
 
 fn Player.new(take app: App = App(1), size: (Int, Int) = (80, 24)) -> Player {
-  Player { app, session: ui.Session.new(size) }
+  Player { screen: Screen { app }, session: ui.Session.new(size) }
 }
 
 // Returns the screen after these keys are typed.
 fn Player.press(edit self, typed: Str) -> Frame {
   @session.send_keys(typed)
-  @session.render((edit provider) => with ui.View = edit provider { show(edit @app) })
+  @session.render((edit provider) => with ui.View = edit provider { show(edit @screen) })
 }
 
 fn screen_after(typed: Str) -> Text {
@@ -34,7 +35,7 @@ fn screen_after(typed: Str) -> Text {
 fn app_after(typed: Str) -> App {
   var player = Player()
   _ = player.press(typed)
-  player.app
+  player.screen.app
 }
 
 test "the first screen shows every station's whole record" {
@@ -126,9 +127,9 @@ test "zooming and resizing never shift a pick" (zooms: List<Zoom>, extra_columns
 
 // Puts the cursor on a true arrival, or some samples after it, and presses the key for its phase.
 fn Player.pick(edit self, station: StationIndex, phase: Phase, late: Int = 0) -> Text {
-  quake = Quake(@app.number)
+  quake = Quake(@screen.app.number)
   sample = perfect.pick(quake.source, quake.stations[station], phase).sample + late
-  @app.apply(:move_to(sample), 40)
+  @screen.app.apply(:move_to(sample), 40)
   @press("{station + 1}{phase.name}").text()
 }
 
@@ -171,7 +172,7 @@ test "r reveals the true location and arrival times, and hides them again" {
   var player = Player(App(8))
   for station in 0..5 { _ = player.pick(station, :p, late: 5 * station) }
   before = player.press("1").text()
-  fit = player.app.fit
+  fit = player.screen.app.fit
   expect not before.contains("★")
 
   // The quake is 125.82 km from the first station, counting its depth.
@@ -179,7 +180,7 @@ test "r reveals the true location and arrival times, and hides them again" {
   expect screen.contains("★ 53 km E, 136 km N") and screen.contains("origin 9.19 s, ")
   expect screen.contains("★ true 30.16") and screen.contains("★ true 45.14")
   expect screen.count("★") == 10 + 2 + 1 + 1  // Traces, readouts, the map and its caption.
-  expect player.app.fit == fit and player.press("r").text() == before
+  expect player.screen.app.fit == fit and player.press("r").text() == before
 }
 
 test "the answer can be revealed with no picks" {
@@ -194,11 +195,40 @@ test "until the reveal, no key shows anything of the hidden source" (
   var decoy = Player(app.with_source(App(1), Source { epicenter: other, origin_ms: 1 }))
   expect real.press("Lpls2p").runs() == decoy.press("Lpls2p").runs()
   for choice in choices.first_items(12) {
-    events = real.session.active_events().filter(event => event is not :key(:char('r' | 'q'), _))
+    events = real.session.active_events()
+      .filter(event => event is not :key(:char('r' | 'q' | 'n' | '?'), _))
     real.session.send_event(events[choice % events.size])
     decoy.session.send_event(events[choice % events.size])
     expect real.press("").runs() == decoy.press("").runs()
   }
 
   expect real.press("r").runs() != decoy.press("r").runs()
+}
+
+test "n goes on to a fresh quake, and asks first if that would lose unfinished work" {
+  expect app_after(each("n", "Lprn", "Lpny")) == App(2)
+  expect screen_after("Lpn").contains("Your picks will be lost")
+  expect screen_after("Lpn" + each(escape, "n", "q")) == screen_after("Lp")
+}
+
+test "the help fits the smallest terminal, and takes the keys until it's closed" {
+  screen = screen_after("?")
+  expect screen.contains("Each trace jumps twice") and screen.contains("once it's revealed")
+  expect not screen.contains("…")
+  expect screen_after("?lpr" + each(escape, "?", "q", "\r")) == screen_after("")
+}
+
+test "no keys or sizes make the view panic" (steps: List<(u8, u8, u8)>) {
+  var player = Player()
+  _ = player.press("")
+  for (choice, columns, rows) in steps.first_items(15) {
+    events = player.session.active_events()
+    player.session.send_event(events[choice % events.size])
+    _ = player.press("")
+    player.session.resize((Int(columns) + 60, rows / 4 + 18))
+    _ = player.press("")
+  }
+
+  player.session.resize((0, 0))
+  expect player.press("").text().is_blank()
 }

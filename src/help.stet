@@ -1,0 +1,26 @@
+// The page that explains the exercise, its marks and its keys.
+import extra/term_ui as ui
+
+const lines = [
+  "Each trace jumps twice: first for the fast P wave (6 km/s), and then for",
+  "the larger S wave (3.5 km/s). Mark where each jump begins. The map then",
+  "shows which places fit your picks, for a quake that's 10 km deep.",
+  "",
+  "↑ ↓  1 to 5      switch station         p s  mark P or S at the cursor",
+  "← →              slide the cursor       x    erase the nearest pick",
+  "H L  Shift ← →   slide it faster        r    reveal or hide the answer",
+  "+ -              zoom in or out         n    go on to the next quake",
+  "0                see the whole record   q    quit",
+  "",
+  "Traces   P S     your picks",
+  "         p s     arrivals that the estimate predicts",
+  "         P+0.12  this pick is 0.12 s later than predicted",
+  "Map      █       places that fit about as well as the best",
+  "         + ?     the best fit, which is a ? while it's in doubt",
+  "         ▲ △     stations with and without picks",
+  "Both     ★       the truth, once it's revealed",
+]
+
+pub fn show() {
+  for line in lines { ui.label(line) }
+}
