@@ -24,8 +24,7 @@ pub fn draw(edit frame: Frame, app: App, layout: Layout) {
     top += lane.rows
   }
 
-  draw_axis(edit frame, top, window)
-  frame.put(gutter_columns + cursor_column(app, window), top, "▲", theme.bright)
+  draw_axis(edit frame, top, window, cursor_column(app, window))
   for phase in Phase.all { frame.put_row(0, top + 1 + Int(phase), readout(app, phase)) }
 }
 
@@ -102,7 +101,7 @@ fn cursor_column(app: App, window: Window) -> Int {
   window.column_of(app.timeline.cursor) else panic("the cursor is always in view")
 }
 
-fn draw_axis(edit frame: Frame, row: Int, window: Window) {
+fn draw_axis(edit frame: Frame, row: Int, window: Window, cursor: Int) {
   frame.put(0, row, "seconds", theme.muted)
   frame.put(gutter_columns, row, "─".repeat(window.columns), theme.faint)
 
@@ -113,7 +112,11 @@ fn draw_axis(edit frame: Frame, row: Int, window: Window) {
     ms = tick * step_ms
     column = window.column_of(ms / sample_ms) else continue
     label = if step_ms < 1000 { format.seconds(ms).trim_suffix("0") } else { "{ms / 1000}" }
-    fits = column + label.size < window.columns
+
+    // Part of a number would read as another number.
+    fits = column + label.size < window.columns and not (column < cursor <= column + label.size)
     frame.put(gutter_columns + column, row, if fits { "┴{label}" } else { "┴" }, theme.muted)
   }
+
+  frame.put(gutter_columns + cursor, row, "▲", theme.bright)
 }

@@ -58,6 +58,10 @@ test "the cursor moves a column at a time, whatever the zoom" {
   expect screen_after(end).contains("cursor 79.98 s")
 }
 
+test "the cursor doesn't cut a number on the axis in two" {
+  expect screen_after("Lll").contains("─▲20─") and screen_after("Llll").contains("─┴▲──")
+}
+
 test "a small terminal asks for more room, and keeps the student's place" {
   var player = Player()
   before = player.press("L++").text()
