@@ -32,13 +32,27 @@ fn Wave.motion(self, time_ms: Int) -> F64 {
 
   // Frequencies that don't divide one another beat irregularly, as scattered waves do.
   scattered = (0.83 * angle).sin() + (1.19 * angle).sin() + (0.47 * angle).sin()
-  @strength * (pulse + 0.08 * scattered * (-seconds / @tail_seconds).exp())
+  @strength * (pulse + 0.11 * scattered * (-seconds / @tail_seconds).exp())
 }
 
 fn uniform(edit rng: Rng, low: F64, high: F64) -> F64 { low + (high - low) * rng.float() }
 
 fn polarity(edit rng: Rng) -> F64 {
   if rng.chance(0.5) { 1.0 } else { -1.0 }
+}
+
+// From -1 to 1: a hiss that comes in gusts, on the slow swell that oceans raise in the ground.
+fn background_noise(edit rng: Rng) -> List<F64> {
+  gust_hertz = uniform(edit rng, 0.25, 0.45)
+  swell_hertz = uniform(edit rng, 0.12, 0.2)
+  start_seconds = uniform(edit rng, 0.0, 100.0)
+  var hiss = 0.0
+  List.filled_by(sample_count, sample => {
+    seconds = start_seconds + F64(sample * sample_ms) / 1000.0
+    hiss = 0.2 * hiss + 0.8 * uniform(edit rng, -1.0, 1.0)
+    gust = 0.75 + 0.25 * (tau * gust_hertz * seconds).sin()
+    0.75 * gust * hiss + 0.25 * (tau * swell_hertz * seconds).sin()
+  })
 }
 
 pub fn invent(edit rng: Rng, p_onset_ms: Int, s_onset_ms: Int) -> Trace {
@@ -48,15 +62,15 @@ pub fn invent(edit rng: Rng, p_onset_ms: Int, s_onset_ms: Int) -> Trace {
     onset_ms: p_onset_ms,
     strength: polarity(edit rng) * uniform(edit rng, 0.62, 0.75),
     hertz: uniform(edit rng, 4.5, 6.0),
-    ring_seconds: 0.25 + 0.02 * lag_seconds,
-    tail_seconds: 0.5 + 0.3 * lag_seconds,
+    ring_seconds: 0.3 + 0.04 * lag_seconds,
+    tail_seconds: 0.45 * lag_seconds,
   }
 
   s = Wave {
     onset_ms: s_onset_ms,
     strength: polarity(edit rng),
     hertz: uniform(edit rng, 2.0, 3.0),
-    ring_seconds: 0.9 + 0.04 * lag_seconds,
+    ring_seconds: 1.2 + 0.08 * lag_seconds,
     tail_seconds: 5.0 + 0.2 * lag_seconds,
   }
 
@@ -65,12 +79,11 @@ pub fn invent(edit rng: Rng, p_onset_ms: Int, s_onset_ms: Int) -> Trace {
     sample => p.motion(sample * sample_ms) + s.motion(sample * sample_ms),
   )
   peak = waves.map(motion => motion.abs()).max() else panic("a record has samples")
-  noise_level = max_noise * (0.7 + 0.3 * lag_seconds / (lag_seconds + 5.0))
+  noise_level = max_noise * (0.8 + 0.2 * lag_seconds / (lag_seconds + 5.0))
 
-  var noise = 0.0
-  waves.map(motion => {
-    noise = 0.25 * noise + 0.75 * uniform(edit rng, -1.0, 1.0)
-    total = (1.0 - max_noise) * motion / peak + noise_level * noise
+  noise = background_noise(edit rng)
+  List.filled_by(sample_count, sample => {
+    total = (1.0 - max_noise) * waves[sample] / peak + noise_level * noise[sample]
     (total * F64(full_scale)).round().to_int(-full_scale, full_scale)
       else panic("the waves leave room for the noise")
   })
