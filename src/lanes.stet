@@ -40,10 +40,15 @@ fn draw_lane(edit lane: Frame, app: App, station: StationIndex, window: Window) 
 
   var lines = marks.lines(app, station, window)
   marks.draw_letters(edit lane, lines, window)
-  if is_selected {
-    column = cursor_column(app, window)
+
+  // The cursor gives way to a pick, so that a new one shows at once.
+  cursor = cursor_column(app, window)
+  is_on_pick = Phase.all.any(
+    phase => app.pick(station, phase) is some(pick) and window.column_of(pick.sample) == cursor
+  )
+  if is_selected and not is_on_pick {
     lines.insert(0, Line {
-      column,
+      column: cursor,
       glyph: "│",
       color: theme.bright.color,
       tint: :numbered(240),

@@ -84,6 +84,12 @@ test "a pick is marked where the cursor was" {
   expect player.press("x").text().contains("S picked -")
 }
 
+test "a new pick's line shows before the cursor moves on" {
+  var player = Player()
+  expect first_lane(player.press("l"))[1][1] == '│'
+  expect first_lane(player.press("p"))[1][1] == '┃'
+}
+
 test "predictions appear on every trace with the second pick" {
   expect screen_after("Lp").contains("p predicted -")
   screen = screen_after("Lplllsl")
