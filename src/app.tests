@@ -35,6 +35,7 @@ test "the fit has just the picks that a plain model has" (actions: Actions) {
     (station, cursor) = (app.selected, app.timeline.cursor)
     app.apply(action, columns)
     if action is :mark(phase) { model[(station, phase)] = cursor }
+    if action is :next_quake { model.clear() }
     if action is :erase {
       here = model.entry_list().filter(entry => entry.key.0 == station)
       if here.min_by(entry => ((entry.value - cursor).abs(), Int(entry.key.1))) is some(nearest) {
