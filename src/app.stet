@@ -30,6 +30,8 @@ pub type App {
   pub readonly is_revealed: Bool = false,
   quake: Quake,
 }
+  // The fit is what a search that's given nothing but the current picks finds.
+  claim identical(@fit, Fit(@fit.picks))
 
 pub fn App.new(number: QuakeNumber) -> App { App { number, fit: Fit([]), quake: Quake(number) } }
 
@@ -63,6 +65,25 @@ pub fn App.has_unfinished_work(self) -> Bool { not @fit.picks.is_empty() and not
 
 // `columns` is the width of the traces on the screen.
 pub fn App.apply(edit self, action: Action, columns: Columns) {
+  // Only picking, erasing and leaving the quake change a pick or the estimate.
+  claim if action is not :mark(_) | :erase | :next_quake { identical(@fit, old @fit) }
+  claim if action is :zoom(_) { @timeline.cursor == old @timeline.cursor }
+
+  // A pick lands on the cursor, and replaces only that station's pick of that phase.
+  claim if action is :mark(phase) {
+    every pick: Pick {
+      @fit.picks.has(pick)
+        == if pick.station == @stations()[@selected] and pick.phase == phase {
+          pick.sample == old @timeline.cursor
+        } else {
+          (old @fit.picks).has(pick)
+        }
+    }
+  }
+
+  // The answer shows only when it's asked for.
+  claim if @is_revealed and not old @is_revealed { action is :toggle_answer }
+
   match action {
     :select(station) => @selected = station
     :next_station => @selected = (@selected + 1) % station_count

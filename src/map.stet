@@ -68,6 +68,10 @@ fn pixel_of(km: Km, side: Side) -> Int { km * side / map_km }
 
 // The first grid line that a pixel touches, and the one after its last.
 fn kms_in(pixel: Int, side: Side) -> (Int, Int) {
+  claim every km: Km {
+    if pixel_of(km, side) == pixel { result.0 <= km < result.1 }
+  }
+
   (pixel * map_km / side, ((pixel + 1) * map_km).ceil_div(side))
 }
 
@@ -83,6 +87,15 @@ fn halves(shades: [List<Shade>], column: Int, row: Int) -> (Shade, Shade) {
 // A pixel takes the shade of the best place in it, so a thin band of good fit can't fall between
 // pixels.
 fn shade_of(fit: Fit, x: Int, y: Int, side: Side) -> Shade {
+  claim every place: Place {
+    if not fit.picks.is_empty()
+        and pixel_of(place.east, side) == x
+        and pixel_of(place.north, side) == y
+        and doubt.is_plausible(fit, place) {
+      result is :plausible
+    }
+  }
+
   if fit.picks.is_empty() { return :ruled_out }
   excess = least_misfit_in(fit, kms_in(x, side), kms_in(y, side)) - fit.least_misfit()
   tolerance = doubt.tolerance(fit)
@@ -91,6 +104,12 @@ fn shade_of(fit: Fit, x: Int, y: Int, side: Side) -> Shade {
 }
 
 fn least_misfit_in(fit: Fit, easts: (Int, Int), norths: (Int, Int)) -> Int {
+  claim every place: Place {
+    if easts.0 <= place.east < easts.1 and norths.0 <= place.north < norths.1 {
+      result <= fit.misfit(place)
+    }
+  }
+
   var least = fit.misfit(Place { east: easts.0, north: norths.0 })
   for north in norths.0..norths.1 {
     for east in easts.0..easts.1 { least = min(least, fit.misfit(Place { east, north })) }
