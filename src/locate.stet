@@ -127,6 +127,8 @@ proof fn mean_is_least(count: Int, sum: Int, mean: Int, other: Int) {
   spec step = other - mean
   spec slope = count * step + 2 * (count * mean - sum)
   prove parabola(count, sum, other) - parabola(count, sum, mean) == step * slope
+
+  // The two factors never differ in sign, so their product isn't negative.
   prove if step > 0 { slope >= 0 }
   prove if step < 0 { slope <= 0 }
 }
