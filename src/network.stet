@@ -1,12 +1,11 @@
 // Where the stations stand. A layout is chosen without regard to the quake, so it's no clue to it.
-import arrays
 import random { Rng }
 import ./earth { Place, map_km }
 
 pub const station_count = 5
 
 pub type StationIndex = Int where 0 <= it < station_count
-pub type Network = [Place; station_count]
+pub type Network = List<Place> where it.size == station_count
 
 // Each teaches something. A ring locates most quakes well, a coast or a huddle leaves many outside
 // the network, and a line can't tell a quake from its mirror image until the odd station is picked.
@@ -21,7 +20,7 @@ table Layout | jitter_km: Int | sites: [(Int, Int); station_count] {
 pub fn invent(edit rng: Rng) -> Network {
   layout = Layout.all[rng.below(Layout.all.size)]
   quarter_turns = rng.below(4)
-  arrays.map(layout.sites, ((east, north)) => {
+  layout.sites.map(((east, north)) => {
     var place = Place {
       east: east + rng.between(-layout.jitter_km, layout.jitter_km),
       north: north + rng.between(-layout.jitter_km, layout.jitter_km),
