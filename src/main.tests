@@ -19,6 +19,17 @@ test "q quits, and the terminal is put back" {
   expect Stdout.out.contains("Locate the Earthquake")
 }
 
+test "a number on the command line chooses the quake" with Env = FakeEnv { arguments: ["4321"] } {
+  run_as_written()
+  Stdin.after(1s, "q")
+  expect main() == 0 and Stdout.out.contains("quake 4321")
+}
+
+test "anything else is refused"
+    with Env = FakeEnv { arguments: [each("0", "big", "99999999999999999999")] } {
+  expect main() == 2
+}
+
 test "Ctrl-C isn't a success" {
   run_as_written()
   Stdin.after(1s, "\x03")

@@ -1,39 +1,67 @@
-// Types into the built program, PROGRAM, on a terminal of its own, and checks what it draws.
-//
-// Keep this to starting, a key or two and quitting. Test whole screens with a ui.Session.
+// Plays a whole exercise on the built program, PROGRAM, on the smallest terminal and on a huge one.
 import exec
 import net
 import settings
 import tasks
 import extra/tui
 
+// An unoptimized build takes seconds over a burst of keys on the huge terminal.
+const patience = 60s
+
+// Quake 8's P and S arrivals at each station, in tenths of a second. Its first four stations stand
+// in a line.
+const arrivals = [(302, 451), (222, 315), (158, 205), (168, 222), (268, 393)]
+
 // Plays the program's output on `screen`, which is a terminal emulator, until that shows `text`.
 fn wait_for(terminal: net.Conn, edit screen: tui.Pane, text: Str) {
   while not screen.frame(0).text().contains(text) {
-    output = tasks.limit_waits(10s, () => terminal.next()) catch _ { none }
+    output = tasks.limit_waits(patience, () => terminal.next()) catch _ { none }
     _ = screen.push(output else panic("it didn't show {text}, but {screen.frame(0).text()}"))
   }
 }
 
-fn main() {
+// The keys that go to the record's start, slide this many columns and make a pick.
+fn pick_keys(columns: Int, phase: Str) -> Text {
+  "\x1b[H" + "L".repeat(columns / 8) + "l".repeat(columns % 8) + phase
+}
+
+fn play(columns: u16, rows: u16) {
   program = settings.program("PROGRAM") else panic("PROGRAM isn't set")
   options = exec.Start {
     input: :terminal,
     output: :terminal,
-    rows: 24,
-    columns: 80,
+    rows,
+    columns,
     input_permit: exec.any_input(),
   }
 
-  :started(child) = exec.start("{program} 7", options) else panic("it didn't start")
+  :started(child) = exec.start("{program} 8", options) else panic("it didn't start")
   terminal = Exec.stream(child, :input) else panic("it has no terminal")
-  var screen = tui.Pane.new(80, 24, 0)
-  wait_for(terminal, edit screen, "quake 7")
-  terminal.add("l".bytes)
-  wait_for(terminal, edit screen, "cursor 2.00 s")
+  var screen = tui.Pane.new(columns, rows, 0)
+  wait_for(terminal, edit screen, "UNSURE: TOO FEW PICKS")
+  terminal.add("+++++++--".bytes)
+  wait_for(terminal, edit screen, "0.10 s a column")
+
+  for station, (p, s) in arrivals {
+    terminal.add("{station + 1}{pick_keys(p, "p")}{pick_keys(s, "s")}".bytes)
+    wait_for(terminal, edit screen, "S picked {s / 10}.{s % 10}0")
+    if station == 3 {
+      wait_for(terminal, edit screen, "UNSURE: FAR PLACES FIT TOO")
+    }
+  }
+
+  wait_for(terminal, edit screen, "LOCATED")
+  terminal.add("r".bytes)
+  wait_for(terminal, edit screen, "★ 53 km E, 136 km N")
+  wait_for(terminal, edit screen, "origin 9.19 s, 0 km away")
   terminal.add("q".bytes)
 
   // Read to the end, since it can't end while the terminal's buffer is full.
-  while tasks.limit_waits(10s, () => terminal.next()) is not none {}
+  while tasks.limit_waits(patience, () => terminal.next()) is not none {}
   if not exec.wait_for_end(child) is :exited(0) { panic("it didn't end cleanly") }
+}
+
+fn main() {
+  play(80, 24)
+  play(500, 150)
 }
