@@ -59,10 +59,16 @@ fn draw_lane(edit lane: Frame, app: App, station: StationIndex, window: Window) 
   style = if is_selected { theme.bright } else { theme.muted }
   for column in 0..window.columns {
     line = lines.first_where(line => line.column == column)
+    dot_style = if line is some(crossing) {
+      Style { ..theme.bright, background: crossing.tint }
+    } else {
+      style
+    }
+
     for row, dots in plot.column_glyphs(app.trace(station), window, column, lane.rows - 1) {
       at = gutter_columns + column
       if dots is some(glyph) {
-        lane.put(at, row + 1, "{glyph}", Style { ..style, background: line?.tint else theme.paper })
+        lane.put(at, row + 1, "{glyph}", dot_style)
       } else if line is some(crossing) {
         lane.put(at, row + 1, crossing.glyph, theme.ink(crossing.color))
       }
