@@ -21,3 +21,17 @@ The spec leaves these to judgment. Each has the answer that the program gives to
 4. Zooming never moves a pick or the cursor. A pick lands exactly where the cursor is.
 5. A sharp onset shows at every zoom, in the column where it happens, and no mark covers it.
 6. Every quake can be solved: each arrival is on its trace, at the time that the reveal gives.
+
+## Other rules that a user would notice
+- Picks that scatter by more than 0.6 s are reported as disagreeing. A fit whose plausible area
+  touches the map's edge isn't called located either.
+- An S pick before its P pick is accepted, and is fitted like any other.
+- The cursor and the zoom are shared by all stations. Records are 80 s long, at 50 samples a
+  second, and the quake begins 2 to 10 s in.
+- Each trace is scaled to its own largest swing, and zooming doesn't change that scale.
+- The figure beside a trace is its pick minus the predicted arrival, in seconds.
+- Marks that share a column have one line, and their letters stand side by side.
+- Picks can still be changed after the reveal.
+- The next quake has the next number. `n` asks first if there are picks and the answer is hidden.
+- Nothing is saved. `q` quits at once, except in a dialog, which it closes.
+- On a terminal that's too small, the exercise waits unchanged until there's room.
