@@ -54,3 +54,6 @@ test "the fit has just the picks that a plain model has" (actions: Actions) {
 pub fn with_source(app: App, source: Source) -> App {
   App { ..app, quake: Quake { ..app.quake, source } }
 }
+
+// The same exercise with these picks. It takes one search, where marking them takes one each.
+pub fn with_picks(app: App, picks: [Pick]) -> App { App { ..app, fit: Fit(picks) } }

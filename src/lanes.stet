@@ -88,12 +88,15 @@ fn residual(app: App, station: StationIndex, phase: Phase) -> Run {
   Run { text: "{phase.letter}{value}", style: theme.ink(theme.phase_color(phase)) }
 }
 
-// The selected station's times in figures. It's also the key to the marks' letters.
+// The selected station's times in figures. It's also the key to the marks' letters. With the true
+// time, it fills the narrowest lane.
 fn readout(app: App, phase: Phase) -> List<Run> {
   picked_ms = app.pick(app.selected, phase)?.time_ms()
+  predicted_ms = app.predicted_ms(app.selected, phase)
   var runs: List<Run> = [
     time_run("{phase.letter} picked", picked_ms, theme.phase_color(phase)),
-    time_run("{phase.name} predicted", app.predicted_ms(app.selected, phase), theme.predicted),
+    // A prediction can fall outside the record, and then needs a sign or a third digit.
+    time_run("{phase.name} predicted", predicted_ms, theme.predicted, width: 6),
   ]
 
   if app.true_ms(app.selected, phase) is some(ms) {
@@ -103,9 +106,9 @@ fn readout(app: App, phase: Phase) -> List<Run> {
   runs
 }
 
-fn time_run(label: Str, time_ms: Int?, color: Color) -> Run {
-  ms = time_ms else return Run { text: "{label} -      ", style: theme.muted }
-  Run { text: "{label} {format.seconds(ms).pad_end(6)} ", style: theme.ink(color) }
+fn time_run(label: Str, time_ms: Int?, color: Color, width: Size = 5) -> Run {
+  ms = time_ms else return Run { text: "{label} {"-".pad_end(width)} ", style: theme.muted }
+  Run { text: "{label} {format.seconds(ms).pad_end(width)} ", style: theme.ink(color) }
 }
 
 fn cursor_column(app: App, window: Window) -> Int {

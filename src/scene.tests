@@ -1,0 +1,106 @@
+// Exercises part of the way through, and what the whole screen shows of them, for other tests to
+// use. The screen is read as a student would read it, so that nothing drawn is taken on trust.
+import extra/term_ui as ui
+import extra/tui { Style }
+import ./app
+import ./app { App }
+import ./earth { Phase }
+import ./layout { Layout }
+import ./locate { Pick }
+import ./network { StationIndex }
+import ./perfect
+import ./quake { Quake, QuakeNumber }
+import ./record { Sample }
+import ./view { Screen }
+
+// What the student did about one arrival. `off` is in samples.
+pub type Attempt = exact | skipped | off(i8)
+
+type Zooms = Int where 0 <= it <= 7
+type Columns = Int where 80 <= it <= 200
+type Rows = Int where 24 <= it <= 60
+
+pub data Scene {
+  number: QuakeNumber = 8,
+  // P and then S at each station in turn.
+  attempts: [Attempt; 10] = [:exact; 10],
+  selected: StationIndex = 0,
+  // The cursor is put near one of the selected station's arrivals, so that marks are in view.
+  cursor: (Phase, i8) = (:p, 0),
+  zooms: Zooms = 0,
+  is_revealed: Bool = false,
+  columns: Columns = 80,
+  rows: Rows = 24,
+}
+
+fn moved(sample: Sample, by: i8) -> Sample { (sample + Int(by)).clamp(0, 3999) }
+
+pub fn Scene.picks(self) -> List<Pick> {
+  quake = Quake(@number)
+  var picks = List<Pick>()
+  for at, pick in perfect.picks(quake.source, quake.stations) {
+    match @attempts[at] {
+      :exact => picks.push(pick)
+      :skipped => {}
+      :off(by) => picks.push(Pick { ..pick, sample: moved(pick.sample, by) })
+    }
+  }
+
+  picks
+}
+
+pub data Cell { char: Char, style: Style }
+
+// A whole screen, with the exercise that it shows and the truth behind that.
+pub data Shot { app: App, quake: Quake, layout: Layout, cells: List<List<Cell>> }
+
+pub fn Scene.shoot(self) -> Shot {
+  quake = Quake(@number)
+  var exercise = app.with_picks(App(@number), @picks())
+  arrival = perfect.pick(quake.source, quake.stations[@selected], @cursor.0)
+  exercise.apply(:select(@selected), 40)
+  exercise.apply(:move_to(moved(arrival.sample, @cursor.1)), 40)
+  for _ in 0..@zooms { exercise.apply(:zoom(:closer), 40) }
+  if @is_revealed { exercise.apply(:toggle_answer, 40) }
+
+  var screen = Screen { app: exercise }, session = ui.Session.new((@columns, @rows))
+  frame = session.render((edit provider) => with ui.View = edit provider { view.show(edit screen) })
+  cells = frame.runs().map(runs => {
+    var row =
+      runs.flat_map(run => run.text.char_list().map(char => Cell { char, style: run.style }))
+    row.grow_to(@columns, Cell { char: ' ', style: Style {} })
+    row
+  })
+
+  layout = Layout.of_screen(@columns, @rows) else panic("it's large enough")
+  Shot { app: screen.app, quake, layout, cells }
+}
+
+pub fn text_of(cells: [Cell]) -> Text { cells.map(cell => "{cell.char}").join("") }
+
+// The words after a label.
+pub fn words_after(text: Str, label: Str) -> List<Text> {
+  (_, some(rest)) = text.cut_text(label) else panic("there's no {label} in {text}")
+  rest.words().map(word => copy word)
+}
+
+// Reads seconds that are given to the hundredth.
+pub fn ms_of(word: Str) -> Int {
+  (_, some(decimals)) = word.cut('.') else panic("{word} has no point")
+  if decimals.size != 2 { panic("{word} isn't given to the hundredth") }
+  10 * (word.replace(".", "").to_int() else panic("{word} isn't a number"))
+}
+
+// The row whose text begins like this.
+pub fn Shot.row_of(self, start: Str) -> Int {
+  @cells.find_where(row => text_of(row).starts_with(start)) else panic("no row begins {start}")
+}
+
+// The text to the left of the map.
+pub fn Shot.left_text(self, row: Int) -> Text { text_of(@cells[row][..8 + @layout.trace_columns]) }
+
+pub fn Shot.pick(self, station: StationIndex, phase: Phase) -> Pick? {
+  @app.fit.picks.first_where(
+    pick => pick.station == @quake.stations[station] and pick.phase == phase
+  )
+}
