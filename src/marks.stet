@@ -13,6 +13,24 @@ pub data Line { column: Int, glyph: Text, color: Color, tint: Color, letter: Tex
 
 // The lines that are in view. Where several share a column, the first is the one that's drawn.
 pub fn lines(app: App, station: StationIndex, window: Window) -> List<Line> {
+  // Each of this station's picks, predictions and true arrivals has a line in the column where it
+  // happens, and its letter is nowhere else.
+  claim every phase: Phase, column: Int {
+    has_line(result, phase.letter, column)
+      == (app.pick(station, phase) is some(pick) and window.column_of(pick.sample) == column)
+  }
+
+  claim every phase: Phase, column: Int {
+    has_line(result, phase.name, column)
+      == (app.predicted_ms(station, phase) is some(ms) and column_at(ms, window) == column)
+  }
+
+  claim every column: Int {
+    has_line(result, "★", column)
+      == ((app.true_ms(station, :p) is some(p_ms) and column_at(p_ms, window) == column)
+        or (app.true_ms(station, :s) is some(s_ms) and column_at(s_ms, window) == column))
+  }
+
   var lines = List<Line>()
   for phase in Phase.all {
     if app.pick(station, phase) is some(pick) and window.column_of(pick.sample) is some(column) {
@@ -53,8 +71,18 @@ pub fn lines(app: App, station: StationIndex, window: Window) -> List<Line> {
   lines
 }
 
-// A wave first shows in the sample at or after its arrival.
-fn column_at(time_ms: Int, window: Window) -> Int? { window.column_of(time_ms.ceil_div(sample_ms)) }
+spec fn has_line(lines: [Line], letter: Str, column: Int) -> Bool {
+  any line in lines { line.letter == letter and line.column == column }
+}
+
+fn column_at(time_ms: Int, window: Window) -> Int? {
+  // A wave first shows in the sample at or after its arrival.
+  claim every sample: Int {
+    if 20 * (sample - 1) < time_ms <= 20 * sample { result == window.column_of(sample) }
+  }
+
+  window.column_of(time_ms.ceil_div(sample_ms))
+}
 
 // Letters that share a column are set side by side, so that none is hidden. They make way for any
 // letter that can stand on its own line.

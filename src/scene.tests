@@ -104,3 +104,28 @@ pub fn Shot.pick(self, station: StationIndex, phase: Phase) -> Pick? {
     pick => pick.station == @quake.stations[station] and pick.phase == phase
   )
 }
+
+// A station's heading and then the rows of its trace, without the gutter.
+pub fn Shot.lane(self, station: StationIndex) -> List<List<Cell>> {
+  top = @row_of(" Sta {station + 1} ")
+  bottom = @row_of(if station == 4 { "seconds" } else { " Sta {station + 2} " })
+  @cells[top..bottom].map(row => copy row[8..8 + @layout.trace_columns])
+}
+
+// How the columns stand for samples, going by the title and by the cursor's place on the axis.
+pub data Ruler { first_sample: Int, scale: Int, cursor_column: Int }
+
+pub fn Shot.ruler(self) -> Ruler {
+  words = words_after(text_of(@cells[0]), "cursor")
+  (cursor, scale) = (ms_of(words[0]) / 20, ms_of(words[2]) / 20)
+  axis = @cells[@row_of("seconds")][8..]
+  cursor_column = axis.find_where(cell => cell.char == '▲') else panic("there's no cursor")
+  Ruler { first_sample: (cursor / scale - cursor_column) * scale, scale, cursor_column }
+}
+
+// Whether the first sample at or after this time is one of the column's.
+pub fn Ruler.holds(self, column: Int, ms: Int) -> Bool {
+  start = @first_sample + column * @scale
+  end = min(start + @scale, 4000)
+  start < end and 20 * (start - 1) < ms <= 20 * (end - 1)
+}

@@ -15,6 +15,15 @@ const zoom_steps: [Scale] = [1, 2, 5, 10, 25, 50, 100]
 pub data Window { first_bin: Sample, scale: Scale, columns: Columns }
 
 pub fn Window.column_of(self, sample: Int) -> Int? {
+  // A sample of the record is in the one column whose bin holds it.
+  claim every column in 0..@columns {
+    (result == column)
+      == (0 <= sample < 4000
+        and (@first_bin + column) * @scale <= sample < (@first_bin + column + 1) * @scale)
+  }
+
+  claim if result is some(column) { 0 <= column < @columns }
+
   column = sample.floor_div(@scale) - @first_bin
   if 0 <= sample < sample_count and 0 <= column < @columns { column } else { none }
 }
