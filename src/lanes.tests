@@ -1,4 +1,4 @@
-import ./scene { Scene, Shot, ms_of, words_after }
+import ./scene { Cell, Scene, Shot, ms_of, words_after }
 
 // The time after a label is right to the nearest hundredth, or is a dash if there's none.
 fn expect_time(line: Str, label: Str, ms: Int?) {
@@ -32,4 +32,48 @@ test "the times below the axis are the selected station's, in full" (scene: Scen
 // The lanes are at their narrowest here, since the extra row makes the map wider.
 test "a true time keeps its last digit at 80 by 25" {
   expect_readouts(Scene { is_revealed: true, rows: 25 }.shoot())
+}
+
+// The heights above the zero line of the dots on one side of a column, from the top down.
+fn dot_heights(rows: [List<Cell>], column: Int, side: Int) -> List<Int> {
+  masks = [[0x01, 0x02, 0x04, 0x40], [0x08, 0x10, 0x20, 0x80]][side]
+  var heights = List<Int>()
+  for row, cells in rows {
+    code = Int(cells[column].char)
+    if code is not 0x2801..=0x28ff { continue }
+    for dot, mask in masks {
+      if (code & mask) != 0 { heights.push(2 * rows.size - 1 - (4 * row + dot)) }
+    }
+  }
+
+  heights
+}
+
+// The heights of a line that goes through all these samples and no further.
+fn heights_through(samples: [Int], rows: Int) -> List<Int> {
+  heights = samples
+    .map(sample => (F64(sample * (2 * rows - 1)) / 1000.0).round())
+    .map(height => height.to_int() else panic("it's small"))
+  (some(low), some(high)) = (heights.min(), heights.max()) else return []
+  List.filled_by(high - low + 1, step => high - step)
+}
+
+fn expect_trace(shot: Shot, station: StationIndex) {
+  (lane, ruler, trace) = (shot.lane(station), shot.ruler(), shot.quake.traces[station])
+  for column in 0..lane[0].size {
+    // Each side has half of the column's samples, and is joined to the sample before them.
+    start = ruler.first_sample + column * ruler.scale
+    count = min(ruler.scale, 4000 - start)
+    for side, (from, to) in [(0, count.ceil_div(2)), (count.ceil_div(2), count)] {
+      samples = if count > 0 { trace[max(start + from - 1, 0)..start + to] } else { trace[..0] }
+      expect dot_heights(lane[1..], column, side) == heights_through(samples, lane.size - 1)
+    }
+  }
+}
+
+test "each lane has the dots of its own trace and no others, whatever marks cross it" (
+  scene: Scene,
+) {
+  shot = scene.shoot()
+  for station in 0..5 { expect_trace(shot, station) }
 }

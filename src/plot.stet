@@ -30,6 +30,11 @@ pub fn column_glyphs(trace: Trace, window: Window, column: Size, rows: Size) -> 
 // Counts from the top. The bottom dot isn't used, so that zero has a row of its own in the middle.
 // The gain is the same at every zoom, so an onset that shows at one shows at all.
 fn dot_at(amplitude: Amplitude, rows: Size) -> Int {
+  // An amplitude gets the nearest dot, with 1000 on the top one and 0 in the middle.
+  claim if rows >= 1 {
+    -500 <= (2 * rows - 1 - result) * 1000 - amplitude * (2 * rows - 1) <= 500
+  }
+
   middle = rows * dots_per_row / 2 - 1
   middle - amplitude.sign() * ((amplitude.abs() * middle + full_scale / 2) / full_scale)
 }
@@ -43,6 +48,13 @@ fn strokes(trace: Trace, window: Window, column: Size) -> List<Stroke> {
     }
   }
 
+  // Nothing is added, which could hide an onset just as well: each end of a stroke is a sample of
+  // this column, or the one just before it.
+  claim every stroke in result {
+    is_recorded(trace, window, column, stroke.low)
+      and is_recorded(trace, window, column, stroke.high)
+  }
+
   (start, end) = window.samples_in(column)
   if start == end { return [] }
 
@@ -52,9 +64,18 @@ fn strokes(trace: Trace, window: Window, column: Size) -> List<Stroke> {
   [spanning(trace, max(start - 1, 0), middle), spanning(trace, middle - 1, end)]
 }
 
+spec fn is_recorded(trace: [Amplitude], window: Window, column: Int, amplitude: Int) -> Bool {
+  start = (window.first_bin + column) * window.scale
+  any sample in 0..trace.size {
+    start - 1 <= sample < start + window.scale and trace[sample] == amplitude
+  }
+}
+
 fn spanning(trace: Trace, start: Int, end: Int) -> Stroke {
   require 0 <= start < end <= trace.size
   claim every sample in start..end { result.low <= trace[sample] <= result.high }
+  claim any sample in start..end { trace[sample] == result.low }
+  claim any sample in start..end { trace[sample] == result.high }
 
   var low = trace[start], high = trace[start]
   for sample in start..end {
