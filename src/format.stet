@@ -28,3 +28,12 @@ test seconds {
   -4     => "0.00"
   -1050  => "-1.05"
 }
+
+test "a time reads back to within its last digit" (ms: i32) {
+  exact = F64(ms) / 1000.0
+  expect ((seconds(ms).to_float() else panic("it's a number")) - exact).abs() < 0.0051
+
+  signed = offset(ms)
+  error = ((signed.trim_suffix("s").to_float() else panic("it's a number")) - exact).abs()
+  expect error < if signed.ends_with("s") { 0.5001 } else { 0.0051 }
+}

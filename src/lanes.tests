@@ -1,4 +1,4 @@
-import ./scene { Cell, Scene, Shot, ms_of, words_after }
+import ./scene { Cell, Scene, Shot, ms_of, text_of, words_after }
 
 // The time after a label is right to the nearest hundredth, or is a dash if there's none.
 fn expect_time(line: Str, label: Str, ms: Int?) {
@@ -76,4 +76,50 @@ test "each lane has the dots of its own trace and no others, whatever marks cros
 ) {
   shot = scene.shoot()
   for station in 0..5 { expect_trace(shot, station) }
+}
+
+// The figure in the gutter, after the phase's letter.
+fn figure_beside(shot: Shot, station: StationIndex, phase: Phase) -> Text {
+  gutter = text_of(shot.cells[shot.row_of(" Sta {station + 1} ") + 1 + Int(phase)][..8])
+  (gutter.trim().strip_prefix(phase.letter) else panic("{gutter} is for another phase")).trim()
+}
+
+test "the figure beside a trace is its pick minus the predicted arrival" (scene: Scene) {
+  shot = scene.shoot()
+  for station, place in shot.quake.stations {
+    for phase in Phase.all {
+      figure = figure_beside(shot, station, phase)
+      match (shot.pick(station, phase), shot.app.fit.estimate()) {
+        (none, _) => expect figure == "·"
+        (some(_), none) => expect figure == "set"
+        (some(pick), some(estimate)) => {
+          late_ms = 20 * pick.sample - estimate.arrival_ms(place, phase)
+          expect figure == format.offset(late_ms)
+        }
+      }
+    }
+  }
+}
+
+test "a pick that's a second late is plus most of that, and an early one is minus" {
+  var late = Scene {}, early = Scene {}
+  late.attempts[4] = :off(50)
+  early.attempts[4] = :off(-50)
+  expect 500 <= ms_of(figure_beside(late.shoot(), 2, :p)) <= 1000
+  expect -1000 <= ms_of(figure_beside(early.shoot(), 2, :p)) <= -500
+}
+
+test "each number on the axis is at the column of its time" (scene: Scene) {
+  shot = scene.shoot()
+  axis = shot.cells[shot.row_of("seconds")][8..8 + shot.layout.trace_columns]
+  var count = 0
+  for column, cell in axis {
+    label = axis[column + 1..].split_where(next => next.char is '─' | '┴' | '▲')[0]
+    if cell.char != '┴' or label.is_empty() { continue }
+    seconds = text_of(label).to_float() else panic("a label is a number")
+    expect shot.ruler().holds(column, (1000.0 * seconds).round().to_int() else panic("it's small"))
+    count += 1
+  }
+
+  expect count >= 1
 }
