@@ -35,10 +35,44 @@ pub fn tolerance(fit: Fit) -> Int {
 }
 
 pub fn is_plausible(fit: Fit, place: Place) -> Bool {
+  claim result == fits(fit, place)
+
   fit.misfit(place) - fit.least_misfit() <= tolerance(fit)
 }
 
 pub fn station_count(fit: Fit) -> Int { Set.of(fit.picks.map(pick => pick.station)).size }
+
+// The rules in NOTES.md, for claims to use. Their limits are written out, so that a slip in a
+// constant can't loosen them.
+spec fn variance(fit: Fit) -> Int { fit.least_misfit() / max(fit.picks.size - 3, 1) }
+
+pub spec fn fits(fit: Fit, place: Place) -> Bool {
+  fit.misfit(place) <= fit.least_misfit() + 6 * max(variance(fit), 300 * 300)
+}
+
+spec fn has_enough_picks(fit: Fit) -> Bool {
+  fit.picks.size >= 4 and Set.of(fit.picks.map(pick => pick.station)).size >= 3
+}
+
+spec fn picks_agree(fit: Fit) -> Bool { variance(fit) <= 600 * 600 }
+
+pub spec fn fits_only_within(fit: Fit, km: Int) -> Bool {
+  every place: Place {
+    if fits(fit, place) { place.squared_distance(fit.best.epicenter) <= km * km }
+  }
+}
+
+spec fn is_inland(place: Place) -> Bool { 0 < place.east < 199 and 0 < place.north < 199 }
+
+spec fn is_clear_of_edge(fit: Fit) -> Bool {
+  every place: Place {
+    if fits(fit, place) { is_inland(place) }
+  }
+}
+
+pub spec fn is_pinned_down(fit: Fit) -> Bool {
+  has_enough_picks(fit) and picks_agree(fit) and fits_only_within(fit, 10) and is_clear_of_edge(fit)
+}
 
 pub fn assess(fit: Fit) -> Assessment uses nothing {
   claim is_plausible(fit, result.farthest)
@@ -63,6 +97,16 @@ pub fn assess(fit: Fit) -> Assessment uses nothing {
     }
   }
 
+  // Good picks are always called located, and any doubt that's reported is real.
+  claim (result.verdict is :located) == is_pinned_down(fit)
+  claim match result.verdict {
+    :too_few => not has_enough_picks(fit)
+    :conflicting => not picks_agree(fit)
+    :ambiguous => not fits_only_within(fit, 10)
+    :at_edge => not is_clear_of_edge(fit)
+    :located => true
+  }
+
   best = fit.best.epicenter
   var farthest = best, touches_edge = false
   for north in 0..map_km {
@@ -73,6 +117,10 @@ pub fn assess(fit: Fit) -> Assessment uses nothing {
       }
     }
 
+    invariant touches_edge == any seen: Place {
+      seen.north < north and fits(fit, seen) and not is_inland(seen)
+    }
+
     for east in 0..map_km {
       invariant is_plausible(fit, farthest)
       invariant every seen: Place {
@@ -80,6 +128,12 @@ pub fn assess(fit: Fit) -> Assessment uses nothing {
             and is_plausible(fit, seen) {
           seen.squared_distance(best) <= farthest.squared_distance(best)
         }
+      }
+
+      invariant touches_edge == any seen: Place {
+        (seen.north < north or (seen.north == north and seen.east < east))
+          and fits(fit, seen)
+          and not is_inland(seen)
       }
 
       place = Place { east, north }

@@ -18,6 +18,21 @@ table headline(verdict: Verdict) -> Str {
 }
 
 pub fn draw(edit frame: Frame, app: App, layout: Layout) {
+  // The banner says LOCATED just when the picks pin the quake down, and otherwise it says UNSURE.
+  // Its color and the estimate's marker tell the student the same.
+  claim draw_border.calls.size == 1 and map.draw.calls.size == 1
+  claim before draw_border(_, _, title, shown_color) {
+    if doubt.is_pinned_down(app.fit) {
+      title == "LOCATED" and shown_color == theme.trusted
+    } else {
+      title.starts_with("UNSURE: ") and shown_color == theme.doubtful
+    }
+  }
+
+  claim before map.draw(_, _, shown_as_trusted) {
+    shown_as_trusted == doubt.is_pinned_down(app.fit)
+  }
+
   assessment = doubt.assess(app.fit)
   is_trusted = assessment.verdict is :located
   color = if is_trusted { theme.trusted } else { theme.doubtful }

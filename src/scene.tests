@@ -54,9 +54,12 @@ pub data Cell { char: Char, style: Style }
 // A whole screen, with the exercise that it shows and the truth behind that.
 pub data Shot { app: App, quake: Quake, layout: Layout, cells: List<List<Cell>> }
 
-pub fn Scene.shoot(self) -> Shot {
+pub fn Scene.shoot(self) -> Shot { @shoot_with(@picks()) }
+
+// With these picks in place of the scene's own.
+pub fn Scene.shoot_with(self, picks: [Pick]) -> Shot {
   quake = Quake(@number)
-  var exercise = app.with_picks(App(@number), @picks())
+  var exercise = app.with_picks(App(@number), picks)
   arrival = perfect.pick(quake.source, quake.stations[@selected], @cursor.0)
   exercise.apply(:select(@selected), 40)
   exercise.apply(:move_to(moved(arrival.sample, @cursor.1)), 40)
@@ -128,4 +131,9 @@ pub fn Ruler.holds(self, column: Int, ms: Int) -> Bool {
   start = @first_sample + column * @scale
   end = min(start + @scale, 4000)
   start < end and 20 * (start - 1) < ms <= 20 * (end - 1)
+}
+
+// The banner, the map in its border and then the lines below it.
+pub fn Shot.panel(self) -> List<List<Cell>> {
+  @cells[1..@cells.size - 1].map(row => copy row[row.size - 2 * @layout.map_rows - 2..])
 }
