@@ -24,6 +24,8 @@ pub data Assessment {
   verdict: Verdict,
   // The plausible place that's farthest from the best one.
   farthest: Place,
+  // How far that is, rounded up.
+  reach_km: Int,
 }
 
 // The variance that the best fit leaves unexplained, in square milliseconds.
@@ -107,6 +109,10 @@ pub fn assess(fit: Fit) -> Assessment uses nothing {
     :located => true
   }
 
+  // No place that fits is beyond the reach, and a kilometer less would leave one out.
+  claim result.reach_km >= 0 and fits_only_within(fit, result.reach_km)
+  claim result.reach_km == 0 or not fits_only_within(fit, result.reach_km - 1)
+
   best = fit.best.epicenter
   var farthest = best, touches_edge = false
   for north in 0..map_km {
@@ -155,5 +161,10 @@ pub fn assess(fit: Fit) -> Assessment uses nothing {
     :located
   }
 
-  Assessment { verdict, farthest }
+  Assessment { verdict, farthest, reach_km: root_rounded_up(farthest.squared_distance(best)) }
+}
+
+fn root_rounded_up(square: Int) -> Int {
+  root = square.isqrt()
+  if root * root < square { root + 1 } else { root }
 }

@@ -75,7 +75,7 @@ fn draw_border(edit frame: Frame, map_rows: Size, title: Str, color: Color) {
 
 // Two lines, which fit the narrowest panel.
 fn advice(fit: Fit, assessment: Assessment) -> [Text; 2] {
-  reach_km = assessment.farthest.distance_km(fit.best.epicenter).ceil().to_fixed(0)
+  reach_km = assessment.reach_km
   match assessment.verdict {
     :too_few if fit.picks.is_empty() => [
       "Slide to where a trace first",

@@ -1,7 +1,7 @@
 import ./earth { Place }
 import ./perfect
 import ./quake { Quake }
-import ./scene { Scene, Shot, text_of }
+import ./scene { Scene, Shot, ms_of, text_of, words_after }
 
 // The lines below the map.
 fn captions(shot: Shot) -> List<Text> {
@@ -45,4 +45,72 @@ test "each verdict has its own banner, and only LOCATED is green and marked with
 
   on_map = panel[1..=shot.layout.map_rows].flat_map(row => row.map(cell => cell.char))
   expect on_map.filter(char => char is '+' | '?') == [glyph]
+}
+
+fn km_between(a: Place, b: Place) -> F64 { F64(a.east - b.east).hypot(F64(a.north - b.north)) }
+
+// The distance to the farthest place that fits, in whole kilometers that take it in.
+fn reach_of(fit: Fit) -> Text {
+  var farthest = 0
+  for north in 0..200 {
+    for east in 0..200 {
+      if not doubt.is_plausible(fit, Place { east, north }) { continue }
+      (across, up) = (east - fit.best.epicenter.east, north - fit.best.epicenter.north)
+      farthest = max(farthest, across * across + up * up)
+    }
+  }
+
+  F64(farthest).sqrt().ceil().to_fixed(0)
+}
+
+fn expect_true_advice(shot: Shot) {
+  fit = shot.app.fit
+  said = captions(shot)[..2].join(" ")
+  match text_of(shot.panel()[0]).trim() {
+    "LOCATED" => expect said == "Every place that fits is within {reach_of(fit)} km of the +."
+    "UNSURE: FAR PLACES FIT TOO" => {
+      expect said == "Places up to {reach_of(fit)} km from ? fit about as well as it does."
+    }
+    "UNSURE: PICKS DISAGREE" => {
+      squares = fit.picks.sum(pick => fit.best.residual_ms(pick).pow(2))
+      scatter_ms = (F64(squares) / F64(fit.picks.size - 3)).sqrt()
+      expect (F64(ms_of(words_after(said, "scatter by")[0])) - scatter_ms).abs() <= 5.0
+    }
+    "UNSURE: TOO FEW PICKS" if not fit.picks.is_empty() => {
+      stations = shot.quake.stations.count(place => fit.picks.any(pick => pick.station == place))
+      expect said.ends_with("You have {fit.picks.size} from {stations}.")
+    }
+    else => expect not said.bytes.any(byte => byte.is_digit())
+  }
+}
+
+test "the figures in each kind of advice are true" {
+  expect_true_advice(shot_with(each(Verdict.all)))
+}
+
+test "the figures in the advice are true of any picks" (scene: Scene) {
+  expect_true_advice(scene.shoot())
+}
+
+// Checks the two lines about a source, and returns whatever follows its origin time.
+fn expect_source(lines: [Text], source: Source) -> List<Text> {
+  Place { east, north } = source.epicenter
+  expect lines[0].words().list()[1..].join(" ") == "{east} km E, {north} km N"
+  words = words_after(lines[1], "origin")
+  expect (ms_of(words[0]) - source.origin_ms).abs() <= 5
+  copy words[2..]
+}
+
+test "the captions give the estimate, and after the reveal the truth and the miss" (scene: Scene) {
+  shot = scene.shoot()
+  (lines, best, truth) = (captions(shot), shot.app.fit.best, shot.quake.source)
+  has_estimate = shot.app.fit.picks.size >= 2
+  if has_estimate { expect expect_source(lines[2..4], best) == [] } else { expect lines[2] == "" }
+
+  if scene.is_revealed {
+    miss = "{km_between(best.epicenter, truth.epicenter).to_fixed(0)} km away"
+    expect expect_source(lines[4..6], truth).join(" ") == if has_estimate { miss } else { "" }
+  } else {
+    expect lines[4..].all(line => line == "")
+  }
 }
