@@ -22,6 +22,23 @@ table Shade | tolerances: Int? | color: Color    | texture: Str {
 type Side = Size where it >= 1
 
 pub fn draw(edit frame: Frame, app: App, is_trusted: Bool) {
+  // The estimate's marker goes on the estimate's cell and no other, and is a + only if it's
+  // trusted.
+  claim before Frame.put(target, at_column, at_row, text, _) {
+    if text == "+" or text == "?" {
+      (text == "+") == is_trusted
+        and app.fit.estimate() is some(best)
+        and is_in_cell(best.epicenter, at_column, at_row, target.columns)
+    }
+  }
+
+  // The star goes on the true epicenter's cell, and only after the reveal.
+  claim before Frame.put(target, at_column, at_row, text, _) {
+    if text == "★" {
+      app.answer() is some(truth) and is_in_cell(truth.epicenter, at_column, at_row, target.columns)
+    }
+  }
+
   side: Side = frame.columns
   shades = List.filled_by(side, y => List.filled_by(side, x => shade_of(app.fit, x, y, side)))
   for row in 0..frame.rows {
@@ -64,6 +81,12 @@ pub fn estimate_glyph(is_trusted: Bool) -> Str {
   if is_trusted { "+" } else { "?" }
 }
 
+// East is right and north is up, on a map that's 200 km square. A cell is two pixels tall.
+spec fn is_in_cell(place: Place, column: Int, row: Int, side: Int) -> Bool {
+  column * 200 <= place.east * side < (column + 1) * 200
+    and (side - 2 * row - 2) * 200 <= place.north * side < (side - 2 * row) * 200
+}
+
 fn pixel_of(km: Km, side: Side) -> Int { km * side / map_km }
 
 // The first grid line that a pixel touches, and the one after its last.
@@ -72,10 +95,16 @@ fn kms_in(pixel: Int, side: Side) -> (Int, Int) {
     if pixel_of(km, side) == pixel { result.0 <= km < result.1 }
   }
 
+  claim if pixel >= 0 {
+    every km in result.0..result.1 { touches(km, pixel, side) }
+  }
+
   (pixel * map_km / side, ((pixel + 1) * map_km).ceil_div(side))
 }
 
 fn cell_of(place: Place, side: Side) -> (Int, Int) {
+  claim is_in_cell(place, result.0, result.1, side)
+
   (pixel_of(place.east, side), (side - 1 - pixel_of(place.north, side)) / 2)
 }
 
@@ -96,6 +125,13 @@ fn shade_of(fit: Fit, x: Int, y: Int, side: Side) -> Shade {
     }
   }
 
+  // A map that was lit everywhere would hide the fit as well as a dark one.
+  claim if result is :plausible {
+    any place: Place {
+      touches(place.east, x, side) and touches(place.north, y, side) and doubt.fits(fit, place)
+    }
+  }
+
   if fit.picks.is_empty() { return :ruled_out }
   excess = least_misfit_in(fit, kms_in(x, side), kms_in(y, side)) - fit.least_misfit()
   tolerance = doubt.tolerance(fit)
@@ -103,11 +139,23 @@ fn shade_of(fit: Fit, x: Int, y: Int, side: Side) -> Shade {
     else :ruled_out
 }
 
+// Whether a pixel overlaps the kilometer that begins at `km`.
+spec fn touches(km: Int, pixel: Int, side: Int) -> Bool {
+  km * side < (pixel + 1) * 200 and pixel * 200 < (km + 1) * side
+}
+
 fn least_misfit_in(fit: Fit, easts: (Int, Int), norths: (Int, Int)) -> Int {
+  require easts.0 < easts.1 and norths.0 < norths.1
   claim every place: Place {
     if easts.0 <= place.east < easts.1 and norths.0 <= place.north < norths.1 {
       result <= fit.misfit(place)
     }
+  }
+
+  claim any place: Place {
+    easts.0 <= place.east < easts.1
+      and norths.0 <= place.north < norths.1
+      and result == fit.misfit(place)
   }
 
   var least = fit.misfit(Place { east: easts.0, north: norths.0 })

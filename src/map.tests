@@ -1,6 +1,7 @@
 import ./app { Action }
 import ./perfect
 import ./quake { Quake, QuakeNumber }
+import ./scene { Cell, Scene, Shot }
 
 type Rows = Int where 14 <= it <= 130
 type PickCount = Int where 1 <= it <= 10
@@ -73,6 +74,84 @@ test "every plausible place is solid on the map, at any size" (
       if doubt.is_plausible(app.fit, Place { east, north }) {
         expect solid[rows - 1 - north * rows / 200][east * rows / 100]
       }
+    }
+  }
+}
+
+// The cells inside the map's border.
+fn chart_of(shot: Shot) -> List<List<Cell>> {
+  rows = shot.layout.map_rows
+  shot.panel()[1..=rows].map(row => copy row[1..=2 * rows])
+}
+
+// What should be marked, by column and row. A later marker covers an earlier one.
+fn wanted_markers(shot: Shot) -> Map<(Int, Int), Char> {
+  rows = shot.layout.map_rows
+  var placed = List<(Place, Int, Char)>()
+  for index, station in shot.quake.stations {
+    is_picked = shot.app.fit.picks.any(pick => pick.station == station)
+    placed.push((station, 0, if is_picked { '▲' } else { '△' }))
+    placed.push((station, 1, "12345".char_list()[index]))
+  }
+
+  is_located = scene.text_of(shot.panel()[0]).contains("LOCATED")
+  if shot.app.fit.picks.size >= 2 {
+    placed.push((shot.app.fit.best.epicenter, 0, if is_located { '+' } else { '?' }))
+  }
+
+  if shot.app.is_revealed { placed.push((shot.quake.source.epicenter, 0, '★')) }
+  Map.of(
+    placed,
+    ((place, shift, char)) => (
+      (place.east * rows / 100 + shift, rows - 1 - place.north * rows / 200),
+      char,
+    ),
+  )
+}
+
+test "the stations, the estimate and the truth are each marked where they are" (scene: Scene) {
+  shot = scene.shoot()
+  var markers = Map<(Int, Int), Char>()
+  for row, cells in chart_of(shot) {
+    for column, cell in cells {
+      if cell.char is not ' ' | '·' | '█' | '▀' | '▄' { markers[(column, row)] = cell.char }
+      expect cell.style.underline == (cell.char == "12345".char_list()[scene.selected])
+    }
+  }
+
+  expect markers == wanted_markers(shot)
+}
+
+// Each place stands for the square kilometer to its northeast. These are the pixels that overlap
+// one that fits, counted from the southwest.
+fn pixels_that_fit(fit: Fit, side: Int) -> List<List<Bool>> {
+  var pixels = List.filled(side, List.filled(side, false))
+  for north in 0..200 {
+    for east in 0..200 {
+      if fit.picks.is_empty() or not doubt.is_plausible(fit, Place { east, north }) { continue }
+      for y in north * side / 200..((north + 1) * side).ceil_div(200) {
+        for x in east * side / 200..((east + 1) * side).ceil_div(200) { pixels[y][x] = true }
+      }
+    }
+  }
+
+  pixels
+}
+
+test "half a cell is solid just if a place in it fits" (scene: Scene) {
+  shot = scene.shoot_with(scene.picks().first_items(each(3, 10)))
+  side = 2 * shot.layout.map_rows
+  fitting = pixels_that_fit(shot.app.fit, side)
+  for row, cells in chart_of(shot) {
+    for column, cell in cells {
+      (upper, lower) = (fitting[side - 1 - 2 * row][column], fitting[side - 2 - 2 * row][column])
+      match cell.char {
+        '+' | '?' | '★' => expect cell.style.reverse
+        '▲' | '△' | '1'..='5' => expect cell.style.reverse == (upper or lower)
+        else => expect (cell.char is '█' | '▀', cell.char is '█' | '▄') == (upper, lower)
+      }
+
+      if cell.char is '█' | '▀' | '▄' { expect cell.style.color == theme.plausible }
     }
   }
 }
