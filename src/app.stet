@@ -1,6 +1,6 @@
 // The exercise in progress, and what the student can do to it. The screen sees the quake only
 // through this module.
-import ./earth { Phase }
+import ./earth { Phase, Place, travel_ms }
 import ./locate { Fit, Pick, Source }
 import ./network { Network, StationIndex, station_count }
 import ./quake
@@ -32,8 +32,16 @@ pub type App {
 }
   // The fit is what a search that's given nothing but the current picks finds.
   claim identical(@fit, Fit(@fit.picks))
+  // No arrival is picked twice, which would give it twice the weight and count as two picks.
+  claim every place: Place, phase: Phase {
+    @fit.picks.count(pick => pick.station == place and pick.phase == phase) <= 1
+  }
 
-pub fn App.new(number: QuakeNumber) -> App { App { number, fit: Fit([]), quake: Quake(number) } }
+pub fn App.new(number: QuakeNumber) -> App {
+  claim result.fit.picks.is_empty() and not result.is_revealed and result.timeline.cursor == 0
+
+  App { number, fit: Fit([]), quake: Quake(number) }
+}
 
 pub fn App.stations(self) -> Network { @quake.stations }
 
@@ -47,16 +55,32 @@ pub fn App.answer(self) -> Source? {
 }
 
 pub fn App.true_ms(self, station: StationIndex, phase: Phase) -> Int? {
+  claim (result is not none) == @is_revealed
+  claim if result is some(ms) {
+    ms == @quake.source.origin_ms + travel_ms(@quake.source.epicenter, @stations()[station], phase)
+  }
+
   answer = try @answer()
   answer.arrival_ms(@quake.stations[station], phase)
 }
 
 pub fn App.pick(self, station: StationIndex, phase: Phase) -> Pick? {
+  claim every pick: Pick {
+    (result == pick)
+      == (@fit.picks.has(pick) and pick.station == @stations()[station] and pick.phase == phase)
+  }
+
   place = @quake.stations[station]
   @fit.picks.first_where(pick => pick.is_for(place, phase))
 }
 
 pub fn App.predicted_ms(self, station: StationIndex, phase: Phase) -> Int? {
+  // From the second pick on, every station has the arrivals of the best fit.
+  claim (result is not none) == (@fit.picks.size >= 2)
+  claim if result is some(ms) {
+    ms == @fit.best.origin_ms + travel_ms(@fit.best.epicenter, @stations()[station], phase)
+  }
+
   estimate = try @fit.estimate()
   estimate.arrival_ms(@quake.stations[station], phase)
 }
@@ -67,7 +91,15 @@ pub fn App.has_unfinished_work(self) -> Bool { not @fit.picks.is_empty() and not
 pub fn App.apply(edit self, action: Action, columns: Columns) {
   // Only picking, erasing and leaving the quake change a pick or the estimate.
   claim if action is not :mark(_) | :erase | :next_quake { identical(@fit, old @fit) }
-  claim if action is :zoom(_) { @timeline.cursor == old @timeline.cursor }
+
+  // The cursor goes only where the student sends it, so nothing can nudge it toward an arrival.
+  claim @timeline.cursor == match action {
+    :slide(steps) =>
+      (old @timeline.cursor + Int(steps) * (old @timeline).window(columns).scale).clamp(0, 3999)
+    :move_to(sample) => sample
+    :next_quake => 0
+    else => old @timeline.cursor
+  }
 
   // A pick lands on the cursor, and replaces only that station's pick of that phase.
   claim if action is :mark(phase) {
@@ -79,6 +111,27 @@ pub fn App.apply(edit self, action: Action, columns: Columns) {
           (old @fit.picks).has(pick)
         }
     }
+  }
+
+  // Erasing adds no pick. It loses at most one, which is the selected station's.
+  claim if action is :erase {
+    every pick in @fit.picks { (old @fit.picks).has(pick) }
+  }
+
+  claim if action is :erase {
+    every lost in old @fit.picks {
+      if not @fit.picks.has(lost) {
+        lost.station == @stations()[@selected]
+          and every other in old @fit.picks { other == lost or @fit.picks.has(other) }
+      }
+    }
+  }
+
+  // The quake stays the same until the next is asked for, and that one starts afresh.
+  claim if action is :next_quake {
+    @fit.picks.is_empty() and not @is_revealed
+  } else {
+    identical(@quake, old @quake)
   }
 
   // The answer shows only when it's asked for.
