@@ -32,3 +32,23 @@ pub fn travel_ms(epicenter: Place, station: Place, phase: Phase) -> Int {
   meters = ((epicenter.squared_distance(station) + depth_km * depth_km) * 1_000_000).isqrt()
   meters * 1000 / phase.meters_per_second
 }
+
+// A travel time is the straight path from 10 km down, at 6 or 3.5 km/s. Rounding only ever shortens
+// it, and by less than 2 ms. As claims of `travel_ms`, these would slow the proofs of the search.
+pub proof fn travel_is_straight(epicenter: Place, station: Place, phase: Phase) {
+  claim travel_ms(epicenter, station, phase) >= 0
+  claim squared_reach(travel_ms(epicenter, station, phase), phase)
+    <= squared_path(epicenter, station)
+    < squared_reach(travel_ms(epicenter, station, phase) + 2, phase)
+}
+
+// These two are in square millimeters, which keeps them whole.
+spec fn squared_path(epicenter: Place, station: Place) -> Int {
+  (east, north) = (epicenter.east - station.east, epicenter.north - station.north)
+  (east * east + north * north + 10 * 10) * 1_000_000 * 1_000_000
+}
+
+spec fn squared_reach(ms: Int, phase: Phase) -> Int {
+  millimeters = ms * if phase is :p { 6000 } else { 3500 }
+  millimeters * millimeters
+}

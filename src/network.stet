@@ -18,6 +18,8 @@ table Layout | jitter_km: Int | sites: [(Int, Int); station_count] {
 }
 
 pub fn invent(edit rng: Rng) -> Network {
+  claim every station in result { 15 <= station.east <= 184 and 15 <= station.north <= 184 }
+
   layout = Layout.all[rng.below(Layout.all.size)]
   quarter_turns = rng.below(4)
   layout.sites.map(((east, north)) => {

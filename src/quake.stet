@@ -1,6 +1,6 @@
 // Invents a quake, and what the stations record of it.
 import random
-import ./earth { Place, map_km }
+import ./earth { Phase, Place, map_km }
 import ./locate { Source }
 import ./network { Network }
 import ./waveform { Trace }
@@ -21,6 +21,11 @@ pub data Quake { source: Source, stations: Network, traces: List<Trace> }
 
 // The same number always gives the same quake.
 pub fn Quake.new(number: QuakeNumber) -> Quake {
+  // Every arrival is on its trace, with 2 s of the record before it and 5 s after.
+  claim every station in result.stations {
+    every phase: Phase { 2000 <= result.source.arrival_ms(station, phase) <= 75_000 }
+  }
+
   var rng = random.new(number)
   stations = network.invent(edit rng)
   source = Source {
