@@ -1,6 +1,6 @@
 // Invents a quake, and what the stations record of it.
-import random
-import ./earth { Phase, Place, map_km }
+import random { Rng }
+import ./earth { Phase, Place, map_km, travel_ms }
 import ./locate { Source }
 import ./network { Network }
 import ./waveform { Trace }
@@ -36,12 +36,15 @@ pub fn Quake.new(number: QuakeNumber) -> Quake {
     origin_ms: rng.between(earliest_origin_ms, latest_origin_ms),
   }
 
-  traces = stations.map(
-    station => waveform.invent(
-      edit rng,
-      source.arrival_ms(station, :p),
-      source.arrival_ms(station, :s),
-    )
-  )
-  Quake { source, stations, traces }
+  Quake { source, stations, traces: stations.map(station => trace_at(edit rng, source, station)) }
+}
+
+fn trace_at(edit rng: Rng, source: Source, station: Place) -> Trace {
+  // The waves are made for the times that the reveal gives.
+  claim before waveform.invent(_, p_ms, s_ms) {
+    p_ms == source.origin_ms + travel_ms(source.epicenter, station, :p)
+      and s_ms == source.origin_ms + travel_ms(source.epicenter, station, :s)
+  }
+
+  waveform.invent(edit rng, source.arrival_ms(station, :p), source.arrival_ms(station, :s))
 }
