@@ -65,7 +65,11 @@ pub fn Scene.shoot_with(self, picks: [Pick]) -> Shot {
   exercise.apply(:move_to(moved(arrival.sample, @cursor.1)), 40)
   for _ in 0..@zooms { exercise.apply(:zoom(:closer), 40) }
   if @is_revealed { exercise.apply(:toggle_answer, 40) }
+  @shoot_app(exercise)
+}
 
+// An exercise on this scene's quake and terminal.
+pub fn Scene.shoot_app(self, take exercise: App) -> Shot {
   var screen = Screen { app: exercise }, session = ui.Session.new((@columns, @rows))
   frame = session.render((edit provider) => with ui.View = edit provider { view.show(edit screen) })
   cells = frame.runs().map(runs => {
@@ -76,7 +80,7 @@ pub fn Scene.shoot_with(self, picks: [Pick]) -> Shot {
   })
 
   layout = Layout.of_screen(@columns, @rows) else panic("it's large enough")
-  Shot { app: screen.app, quake, layout, cells }
+  Shot { app: screen.app, quake: Quake(@number), layout, cells }
 }
 
 pub fn text_of(cells: [Cell]) -> Text { cells.map(cell => "{cell.char}").join("") }

@@ -1,10 +1,11 @@
 // A Session runs the view with no terminal.
-import ./app
+import ./app { Action }
 import ./earth { Phase, Place }
 import ./locate { Source }
 import ./network { StationIndex }
 import ./perfect
 import ./quake { Quake }
+import ./scene { Scene }
 import ./timeline { Zoom }
 
 const up = "\x1b[A"
@@ -48,6 +49,39 @@ test "single keys switch stations" {
   expect app_after(each(down, "j", "\t", "2")).selected == 1
   expect app_after(each(up, "k", "5")).selected == 4
   expect app_after("5j").selected == 0
+}
+
+test "every key in the README does what it says there" {
+  (typed, action) = each(
+    (down + " j \t 3", Action.select(2)),
+    (up + " k 1", Action.select(0)),
+    ("4", Action.select(3)),
+    ("5", Action.select(4)),
+    (left + " h", Action.slide(-1)),
+    (right + " l", Action.slide(1)),
+    ("\x1b[1;2D H \x1b[5~", Action.slide(-8)),
+    (shift_right + " L \x1b[6~", Action.slide(8)),
+    ("\x1b[H", Action.move_to(0)),
+    (end, Action.move_to(3999)),
+    ("+ =", Action.zoom(:closer)),
+    ("-", Action.zoom(:farther)),
+    ("0", Action.zoom(:whole_record)),
+    ("p P", Action.mark(:p)),
+    ("s S", Action.mark(:s)),
+    ("x \x7f \x1b[3~", Action.erase),
+    ("r", Action.toggle_answer),
+  )
+
+  // From here, each of those actions leads somewhere else.
+  start = app_after("2L++pl")
+  var wanted = copy start
+  wanted.apply(action, 40)
+  expect wanted != start
+  for key in typed.split(' ') {
+    var player = Player(start)
+    _ = player.press(key)
+    expect player.screen.app == wanted
+  }
 }
 
 test "the cursor moves a column at a time, whatever the zoom" {
@@ -213,6 +247,16 @@ test "until the reveal, no key shows anything of the hidden source" (
   }
 
   expect real.press("r").runs() != decoy.press("r").runs()
+}
+
+test "however good the picks are, the screen shows nothing of the hidden source" (
+  scene: Scene,
+  other: Place,
+  origin_ms: u16,
+) {
+  real = Scene { ..scene, is_revealed: false }.shoot()
+  decoy = scene.shoot_app(app.with_source(real.app, Source { epicenter: other, origin_ms }))
+  expect real.cells == decoy.cells
 }
 
 test "n goes on to a fresh quake, and asks first if that would lose unfinished work" {
