@@ -109,7 +109,7 @@ fn wanted_markers(shot: Shot) -> Map<(Int, Int), Char> {
   )
 }
 
-test "the stations, the estimate and the truth are each marked where they are" (scene: Scene) {
+fn expect_markers(scene: Scene) {
   shot = scene.shoot()
   var markers = Map<(Int, Int), Char>()
   for row, cells in chart_of(shot) {
@@ -120,6 +120,14 @@ test "the stations, the estimate and the truth are each marked where they are" (
   }
 
   expect markers == wanted_markers(shot)
+}
+
+test "the stations, the estimate and the truth are each marked where they are" (scene: Scene) {
+  expect_markers(scene)
+}
+
+test "the star is marked whether or not the estimate is under it" {
+  expect_markers(Scene { attempts: [each(:exact, :skipped); 10], is_revealed: true })
 }
 
 // Each place stands for the square kilometer to its northeast. These are the pixels that overlap
