@@ -52,6 +52,12 @@ pub type Fit {
   claim every place: Place, origin_ms: Int {
     @misfits[index_of(place)] <= squared_error(@picks, place, origin_ms)
   }
+  // Some origin time makes it fit just that well, so no place seems better than it is.
+  claim every place: Place {
+    any origin_ms: Int {
+      @misfits[index_of(place)] == squared_error(@picks, place, origin_ms)
+    }
+  }
 
 pub fn Fit.new(take picks: List<Pick>) -> Fit uses nothing {
   claim result.picks == old picks
