@@ -30,7 +30,9 @@ The spec leaves these to judgment. Each has the answer that the program gives to
   second, and the quake begins 2 to 10 s in.
 - Each trace is scaled to its own largest swing, and zooming doesn't change that scale.
 - The figure beside a trace is its pick minus the predicted arrival, in seconds.
-- Marks that share a column have one line, and their letters stand side by side.
+- Marks that share a column have one line, and their letters stand side by side. The
+  cursor's line covers a predicted or true one, but not a pick's.
+- The distance in the advice below the map is rounded up to a whole kilometer.
 - Picks can still be changed after the reveal.
 - The next quake has the next number. `n` asks first if there are picks and the answer is hidden.
 - Nothing is saved. `q` quits at once, except in a dialog, which it closes.
