@@ -132,9 +132,11 @@ proof fn mean_is_least(count: Int, sum: Int, mean: Int, other: Int) {
 
   spec step = other - mean
   spec slope = count * step + 2 * (count * mean - sum)
+
+  // What another origin time adds to the error is a product.
   prove parabola(count, sum, other) - parabola(count, sum, mean) == step * slope
 
   // The two factors never differ in sign, so their product isn't negative.
   prove if step > 0 { slope >= 0 }
-  prove if step < 0 { slope <= 0 }
+  prove if step < 0 { slope <= 0 }  // The same, for an earlier time.
 }
