@@ -84,8 +84,7 @@ fn figure_beside(shot: Shot, station: StationIndex, phase: Phase) -> Text {
   (gutter.trim().strip_prefix(phase.letter) else panic("{gutter} is for another phase")).trim()
 }
 
-test "the figure beside a trace is its pick minus the predicted arrival" (scene: Scene) {
-  shot = scene.shoot()
+fn expect_figures(shot: Shot) {
   for station, place in shot.quake.stations {
     for phase in Phase.all {
       figure = figure_beside(shot, station, phase)
@@ -99,6 +98,17 @@ test "the figure beside a trace is its pick minus the predicted arrival" (scene:
       }
     }
   }
+}
+
+test "the figure beside a trace is its pick minus the predicted arrival" (scene: Scene) {
+  expect_figures(scene.shoot())
+}
+
+// A generated scene seldom has so few picks.
+test "figures and predicted times wait for the second pick" {
+  shot = Scene {}.shoot_with(Scene {}.picks()[..each(0..=2)])
+  expect_figures(shot)
+  expect_readouts(shot)
 }
 
 test "a pick that's a second late is plus most of that, and an early one is minus" {

@@ -101,16 +101,27 @@ fn expect_source(lines: [Text], source: Source) -> List<Text> {
   copy words[2..]
 }
 
-test "the captions give the estimate, and after the reveal the truth and the miss" (scene: Scene) {
-  shot = scene.shoot()
+fn expect_captions(shot: Shot) {
   (lines, best, truth) = (captions(shot), shot.app.fit.best, shot.quake.source)
   has_estimate = shot.app.fit.picks.size >= 2
   if has_estimate { expect expect_source(lines[2..4], best) == [] } else { expect lines[2] == "" }
 
-  if scene.is_revealed {
+  if shot.app.is_revealed {
     miss = "{km_between(best.epicenter, truth.epicenter).to_fixed(0)} km away"
     expect expect_source(lines[4..6], truth).join(" ") == if has_estimate { miss } else { "" }
   } else {
     expect lines[4..].all(line => line == "")
   }
+}
+
+test "the captions give the estimate, and after the reveal the truth and the miss" (scene: Scene) {
+  expect_captions(scene.shoot())
+}
+
+// A generated scene seldom has so few picks.
+test "the estimate's caption waits for the second pick" {
+  scene = Scene { is_revealed: each(false, true) }
+  shot = scene.shoot_with(scene.picks()[..each(0..=2)])
+  expect_captions(shot)
+  expect_true_advice(shot)
 }
