@@ -14,6 +14,7 @@ const right = "\x1b[C"
 const left = "\x1b[D"
 const shift_right = "\x1b[1;2C"
 const escape = "\x1b"
+const home = "\x1b[H"
 const end = "\x1b[F"
 
 type Player { screen: Screen, session: ui.Session }
@@ -61,7 +62,7 @@ test "every key in the README does what it says there" {
     (right + " l", Action.slide(1)),
     ("\x1b[1;2D H \x1b[5~", Action.slide(-8)),
     (shift_right + " L \x1b[6~", Action.slide(8)),
-    ("\x1b[H", Action.move_to(0)),
+    (home, Action.move_to(0)),
     (end, Action.move_to(3999)),
     ("+ =", Action.zoom(:closer)),
     ("-", Action.zoom(:farther)),
@@ -175,6 +176,19 @@ fn Player.pick(edit self, station: StationIndex, phase: Phase, late: Int = 0) ->
   sample = perfect.pick(quake.source, quake.stations[station], phase).sample + late
   @screen.app.apply(:move_to(sample), 40)
   @press("{station + 1}{phase.name}").text()
+}
+
+// Quake 19 is so near station 4 that P ends one column of the whole record, and S ends the next.
+test "x erases the pick that the cursor is on, however near the other is in time" {
+  var player = Player(App(19))
+  for phase in Phase.all { _ = player.pick(3, phase) }
+  lines = player.press(home + "llll").text().lines()
+  heading = lines.first_where(line => line.starts_with(" Sta 4")) else panic("there's no lane")
+  axis = lines.first_where(line => line.starts_with("seconds")) else panic("there's no axis")
+  expect heading.char_list().find_last_where(char => char == 'S') == axis.char_list().find('▲')
+
+  screen = player.press("x").text()
+  expect screen.contains("P picked 7.92") and screen.contains("S picked -")
 }
 
 test "the map is in doubt until there are enough picks" {
