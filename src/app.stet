@@ -127,6 +127,18 @@ pub fn App.apply(edit self, action: Action, columns: Columns) {
     }
   }
 
+  // If the station has a pick, one does go, and none that stays is fewer columns from the cursor.
+  claim if action is :erase {
+    every kept in @fit.picks {
+      if kept.station == @stations()[@selected] {
+        any lost in old @fit.picks {
+          not @fit.picks.has(lost)
+            and columns_away(lost, @timeline, columns) <= columns_away(kept, @timeline, columns)
+        }
+      }
+    }
+  }
+
   // The quake stays the same until the next is asked for, and that one starts afresh.
   claim if action is :next_quake {
     @fit.picks.is_empty() and not @is_revealed
@@ -149,6 +161,12 @@ pub fn App.apply(edit self, action: Action, columns: Columns) {
     :toggle_answer => @is_revealed = not @is_revealed
     :next_quake => self = App(quake.after(@number))
   }
+}
+
+// How far from the cursor the student sees a pick, or would if the screen were wide enough.
+spec fn columns_away(pick: Pick, timeline: Timeline, columns: Columns) -> Int {
+  scale = timeline.window(columns).scale
+  (pick.sample / scale - timeline.cursor / scale).abs()
 }
 
 fn App.mark(edit self, phase: Phase) {

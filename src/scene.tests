@@ -137,6 +137,11 @@ pub fn Ruler.holds(self, column: Int, ms: Int) -> Bool {
   start < end and 20 * (start - 1) < ms <= 20 * (end - 1)
 }
 
+// How many columns there are from the cursor's to this sample's, to either side.
+pub fn Ruler.columns_to(self, sample: Sample) -> Int {
+  ((sample - @first_sample).floor_div(@scale) - @cursor_column).abs()
+}
+
 // The banner, the map in its border and then the lines below it.
 pub fn Shot.panel(self) -> List<List<Cell>> {
   @cells[1..@cells.size - 1].map(row => copy row[row.size - 2 * @layout.map_rows - 2..])

@@ -1,7 +1,7 @@
 // A Session runs the view with no terminal.
 import ./app { Action }
 import ./earth { Phase, Place }
-import ./locate { Source }
+import ./locate { Pick, Source }
 import ./network { StationIndex }
 import ./perfect
 import ./quake { Quake }
@@ -189,6 +189,27 @@ test "x erases the pick that the cursor is on, however near the other is in time
 
   screen = player.press("x").text()
   expect screen.contains("P picked 7.92") and screen.contains("S picked -")
+}
+
+test "x takes one pick, and leaves none that's drawn nearer the cursor" (
+  scene: Scene,
+  offsets: [i8; 2],
+) {
+  shot = scene.shoot_with([])
+  (ruler, cursor) = (shot.ruler(), shot.app.timeline.cursor)
+
+  // Within two columns of the cursor, where columns and times are likeliest to disagree.
+  picks = Phase.all.map(phase => Pick {
+    station: shot.quake.stations[scene.selected],
+    phase,
+    sample: (cursor + Int(offsets[Int(phase)]) * ruler.scale / 64).clamp(0, 3999),
+  })
+
+  var player = Player(app.with_picks(shot.app, picks), (scene.columns, scene.rows))
+  _ = player.press("x")
+  [kept] = player.screen.app.fit.picks else panic("x takes one of the two")
+  lost = picks[1 - Int(kept.phase)]
+  expect ruler.columns_to(lost.sample) <= ruler.columns_to(kept.sample)
 }
 
 test "the map is in doubt until there are enough picks" {
