@@ -32,6 +32,7 @@ The spec leaves these to judgment. Each has the answer that the program gives to
 - The figure beside a trace is its pick minus the predicted arrival, in seconds.
 - Marks that share a column have one line, and their letters stand side by side. The
   cursor's line covers a predicted or true one, but not a pick's.
+- `x` measures "nearest" in columns, as the student sees it, and by time only in a tie.
 - The distance in the advice below the map is rounded up to a whole kilometer.
 - Picks can still be changed after the reveal.
 - The next quake has the next number. `n` asks first if there are picks and the answer is hidden.

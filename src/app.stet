@@ -157,7 +157,7 @@ pub fn App.apply(edit self, action: Action, columns: Columns) {
     :move_to(sample) => @timeline.move_to(sample, columns)
     :zoom(zoom) => @timeline.zoom(zoom, columns)
     :mark(phase) => @mark(phase)
-    :erase => @erase_nearest()
+    :erase => @erase_nearest(columns)
     :toggle_answer => @is_revealed = not @is_revealed
     :next_quake => self = App(quake.after(@number))
   }
@@ -175,8 +175,31 @@ fn App.mark(edit self, phase: Phase) {
   @fit = Fit(others + [Pick { station, phase, sample: @timeline.cursor }])
 }
 
-fn App.erase_nearest(edit self) {
-  here = Phase.all.filter_map(phase => @pick(@selected, phase))
-  nearest = here.min_by(pick => (pick.sample - @timeline.cursor).abs()) else return
+fn App.erase_nearest(edit self, columns: Columns) {
+  nearest = @nearest_pick(columns) else return
   @fit = Fit(@fit.picks.filter(pick => pick != nearest))
+}
+
+// Of the selected station's picks. The student goes by columns, so time only settles a tie.
+fn App.nearest_pick(self, columns: Columns) -> Pick? {
+  claim if result is some(nearest) {
+    @fit.picks.has(nearest) and nearest.station == @stations()[@selected]
+  }
+
+  claim every pick in @fit.picks {
+    if pick.station == @stations()[@selected] {
+      result is some(nearest)
+        and columns_away(nearest, @timeline, columns) <= columns_away(pick, @timeline, columns)
+    }
+  }
+
+  (window, cursor) = (@timeline.window(columns), @timeline.cursor)
+  here = @fit.picks.filter(pick => pick.station == @quake.stations[@selected])
+  here.min_by(
+    pick => (
+      window.columns_between(pick.sample, cursor),
+      (pick.sample - cursor).abs(),
+      Int(pick.phase),
+    )
+  )
 }

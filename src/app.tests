@@ -29,18 +29,33 @@ test "erasing takes the selected station's pick that's nearest the cursor" {
   expect app.predicted_ms(1, :p) is none
 }
 
+test "of two picks in one column, erasing takes the one that's nearer in time" {
+  (cursor, kept) = each((520, Phase.s), (570, Phase.p))
+  var app = App(1)
+  app.mark_at(0, :p, 510)
+  app.mark_at(0, :s, 590)
+  for action in [Action.move_to(cursor), :erase] { app.apply(action, columns) }
+  expect app.fit.picks.map(pick => pick.phase) == [kept]
+}
+
 test "the fit has just the picks that a plain model has" (actions: Actions) {
   var app = App(1), model = Map<(Int, Phase), Int>()
   for action in actions {
     (station, cursor) = (app.selected, app.timeline.cursor)
+    scale = app.timeline.window(columns).scale
     app.apply(action, columns)
     if action is :mark(phase) { model[(station, phase)] = cursor }
     if action is :next_quake { model.clear() }
     if action is :erase {
       here = model.entry_list().filter(entry => entry.key.0 == station)
-      if here.min_by(entry => ((entry.value - cursor).abs(), Int(entry.key.1))) is some(nearest) {
-        _ = model.swap_remove(nearest.key)
-      }
+      nearest = here.min_by(
+        entry => (
+          (entry.value / scale - cursor / scale).abs(),
+          (entry.value - cursor).abs(),
+          Int(entry.key.1),
+        )
+      )
+      if nearest is some(entry) { _ = model.swap_remove(entry.key) }
     }
 
     expect app.fit.picks.size == model.size

@@ -28,6 +28,15 @@ pub fn Window.column_of(self, sample: Int) -> Int? {
   if 0 <= sample < sample_count and 0 <= column < @columns { column } else { none }
 }
 
+// How far apart two samples are drawn, whether or not they're in view.
+pub fn Window.columns_between(self, one: Sample, other: Sample) -> Int {
+  claim if @column_of(one) is some(first) and @column_of(other) is some(second) {
+    result == (first - second).abs()
+  }
+
+  (one / @scale - other / @scale).abs()
+}
+
 // The first sample that a column shows, and the one after its last. Beyond the record, there are
 // none.
 pub fn Window.samples_in(self, column: Size) -> (Int, Int) {
