@@ -101,6 +101,13 @@ pub fn App.apply(edit self, action: Action, columns: Columns) {
     else => old @timeline.cursor
   }
 
+  // The station changes only when the student switches it, so a pick can't go to another one.
+  claim match action {
+    :select(station) => @selected == station
+    :next_station | :previous_station | :next_quake => true
+    else => @selected == old @selected
+  }
+
   // A pick lands on the cursor, and replaces only that station's pick of that phase.
   claim if action is :mark(phase) {
     every pick: Pick {
