@@ -5,4 +5,5 @@ limits src/main.stet
   may run nothing
   // A quake's number is on the screen, and would give any module the answer.
   only src/app may use src/quake.stet
+  only src/main may use src/app.App.new
   only src/quake may use src/waveform.invent, src/network.invent
