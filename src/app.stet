@@ -170,6 +170,22 @@ pub fn App.apply(edit self, action: Action, columns: Columns) {
   }
 }
 
+// With another source behind it, any action does just the same to all that the student controls.
+// This is here for its claim, and nothing calls it.
+pub fn source_is_ignored(
+  take real: App,
+  source: Source,
+  action: Action,
+  columns: Columns,
+) -> ProofOnly<Bool> {
+  claim result
+
+  var decoy = App { ..real, quake: Quake { ..real.quake, source } }
+  real.apply(action, columns)
+  decoy.apply(action, columns)
+  proof_only(identical(real, App { ..decoy, quake: real.quake }))
+}
+
 // How far from the cursor the student sees a pick, or would if the screen were wide enough.
 spec fn columns_away(pick: Pick, timeline: Timeline, columns: Columns) -> Int {
   scale = timeline.window(columns).scale
