@@ -10,6 +10,11 @@ The spec leaves these to judgment. Each has the answer that the program gives to
   pick is taken to be good to 0.3 s, or to the scatter of the picks if that is larger.
 - **Is there an estimate after the first pick?** No. One pick fits every place exactly, so the
   whole map lights up and no place is singled out.
+- **Should a pick that's made zoomed out count as less sure?** It doesn't, though a column can be
+  2 s wide. At 80 by 24, pick P and S in the right columns at stations 1 to 3 of quake 1910 without
+  zooming, and it's LOCATED "within 6 km", at the mirror image, 135 km from the truth.
+- **Should an S pick before its P pick rule out LOCATED?** It doesn't. It's accepted, and is fitted
+  like any other, so near the quake it can pass as scatter.
 
 ## Rules that must always hold
 1. The estimate is the best fit to my current picks: no other place on the map, at any origin
@@ -25,14 +30,14 @@ The spec leaves these to judgment. Each has the answer that the program gives to
 ## Other rules that a user would notice
 - Picks that scatter by more than 0.6 s are reported as disagreeing. A fit whose plausible area
   touches the map's edge isn't called located either.
-- An S pick before its P pick is accepted, and is fitted like any other.
 - The cursor and the zoom are shared by all stations. Records are 80 s long, at 50 samples a
   second, and the quake begins 2 to 10 s in.
 - Each trace is scaled to its own largest swing, and zooming doesn't change that scale.
 - The figure beside a trace is its pick minus the predicted arrival, in seconds.
 - Marks that share a column have one line, and their letters stand side by side. The
   cursor's line covers a predicted or true one, but not a pick's.
-- `x` measures "nearest" in columns, as the student sees it, and by time only in a tie.
+- `x` measures "nearest" in columns, as the student sees it, and by time only in a tie. The
+  pick may be out of view.
 - The distance in the advice below the map is rounded up to a whole kilometer.
 - Picks can still be changed after the reveal.
 - The next quake has the next number. `n` asks first if there are picks and the answer is hidden.
