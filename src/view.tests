@@ -247,6 +247,33 @@ test "a mirror image is flagged until a station off the line is picked" {
   expect player.pick(4, :p).contains("LOCATED")
 }
 
+// Marks P and then S at the first few stations, at times in hundredths of a second.
+fn Player.mark_times(edit self, times: [(Int, Int)]) -> Text {
+  for station, (p, s) in times {
+    for (phase, time) in [(Phase.p, p), (Phase.s, s)] {
+      @screen.app.apply(:move_to(time / 2), 40)
+      _ = @press("{station + 1}{phase.name}")
+    }
+  }
+
+  @press("").text()
+}
+
+// The columns of the whole record that hold quake 1910's arrivals.
+const coarse_times = [(2400, 3400), (2000, 2800), (2200, 3200)]
+
+test "picks that are made zoomed out leave a quake and its mirror image in doubt" {
+  var player = Player(App(1910))
+  screen = player.mark_times(coarse_times)
+  expect screen.contains("UNSURE: FAR PLACES FIT TOO") and screen.contains("up to 149 km")
+  expect screen.contains("? 117 km E, 171 km N") and screen.contains("origin 8.81 s")
+
+  // The truth is in the upper half of this cell of the map.
+  shot = Scene { number: 1910 }.shoot_app(player.screen.app)
+  expect shot.quake.source.epicenter == Place { east: 117, north: 36 }
+  expect shot.panel()[12][17].char is '█' | '▀'
+}
+
 test "r reveals the true location and arrival times, and hides them again" {
   var player = Player(App(8))
   for station in 0..5 { _ = player.pick(station, :p, late: 5 * station) }
