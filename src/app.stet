@@ -108,12 +108,14 @@ pub fn App.apply(edit self, action: Action, columns: Columns) {
     else => @selected == old @selected
   }
 
-  // A pick lands on the cursor, and replaces only that station's pick of that phase.
+  // A pick lands on the cursor, is as wide as a column is just then, and replaces only that
+  // station's pick of that phase.
   claim if action is :mark(phase) {
     every pick: Pick {
       @fit.picks.has(pick)
         == if pick.station == @stations()[@selected] and pick.phase == phase {
           pick.sample == old @timeline.cursor
+            and pick.width == (old @timeline).window(columns).scale
         } else {
           (old @fit.picks).has(pick)
         }
@@ -163,7 +165,7 @@ pub fn App.apply(edit self, action: Action, columns: Columns) {
     :slide(steps) => @timeline.slide(steps, columns)
     :move_to(sample) => @timeline.move_to(sample, columns)
     :zoom(zoom) => @timeline.zoom(zoom, columns)
-    :mark(phase) => @mark(phase)
+    :mark(phase) => @mark(phase, columns)
     :erase => @erase_nearest(columns)
     :toggle_answer => @is_revealed = not @is_revealed
     :next_quake => self = App(quake.after(@number))
@@ -192,10 +194,11 @@ spec fn columns_away(pick: Pick, timeline: Timeline, columns: Columns) -> Int {
   (pick.sample / scale - timeline.cursor / scale).abs()
 }
 
-fn App.mark(edit self, phase: Phase) {
+fn App.mark(edit self, phase: Phase, columns: Columns) {
   station = @quake.stations[@selected]
+  width = @timeline.window(columns).scale
   others = @fit.picks.filter(pick => not pick.is_for(station, phase))
-  @fit = Fit(others + [Pick { station, phase, sample: @timeline.cursor }])
+  @fit = Fit(others + [Pick { station, phase, sample: @timeline.cursor, width }])
 }
 
 fn App.erase_nearest(edit self, columns: Columns) {

@@ -39,19 +39,27 @@ test "of two picks in one column, erasing takes the one that's nearer in time" {
 }
 
 test "the fit has just the picks that a plain model has" (actions: Actions) {
-  var app = App(1), model = Map<(Int, Phase), Int>()
+  var app = App(1), model = Map<(Int, Phase), Pick>()
   for action in actions {
     (station, cursor) = (app.selected, app.timeline.cursor)
     scale = app.timeline.window(columns).scale
     app.apply(action, columns)
-    if action is :mark(phase) { model[(station, phase)] = cursor }
+    if action is :mark(phase) {
+      model[(station, phase)] = Pick {
+        station: app.stations()[station],
+        phase,
+        sample: cursor,
+        width: scale,
+      }
+    }
+
     if action is :next_quake { model.clear() }
     if action is :erase {
       here = model.entry_list().filter(entry => entry.key.0 == station)
       nearest = here.min_by(
         entry => (
-          (entry.value / scale - cursor / scale).abs(),
-          (entry.value - cursor).abs(),
+          (entry.value.sample / scale - cursor / scale).abs(),
+          (entry.value.sample - cursor).abs(),
           Int(entry.key.1),
         )
       )
@@ -59,9 +67,7 @@ test "the fit has just the picks that a plain model has" (actions: Actions) {
     }
 
     expect app.fit.picks.size == model.size
-    for (index, phase), sample in model {
-      expect app.fit.picks.has(Pick { station: app.stations()[index], phase, sample })
-    }
+    for _, pick in model { expect app.fit.picks.has(pick) }
   }
 }
 

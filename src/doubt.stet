@@ -48,8 +48,13 @@ pub fn station_count(fit: Fit) -> Int { Set.of(fit.picks.map(pick => pick.statio
 // constant can't loosen them.
 spec fn variance(fit: Fit) -> Int { fit.least_misfit() / max(fit.picks.size - 3, 1) }
 
+// Half of the greatest width, in milliseconds.
+spec fn half_width(fit: Fit) -> Int { 10 * (fit.picks.map(pick => pick.width).max() else 0) }
+
 pub spec fn fits(fit: Fit, place: Place) -> Bool {
-  fit.misfit(place) <= fit.least_misfit() + 6 * max(variance(fit), 300 * 300)
+  fit.misfit(place)
+    <= fit.least_misfit()
+      + 6 * max(max(variance(fit), 300 * 300), half_width(fit) * half_width(fit))
 }
 
 spec fn has_enough_picks(fit: Fit) -> Bool {
@@ -96,6 +101,17 @@ pub fn assess(fit: Fit) -> Assessment uses nothing {
     if result.verdict is :located and place.squared_distance(fit.best.epicenter) > 10 * 10 {
       squared_error(fit.picks, place, origin_ms)
         > squared_error(fit.picks, fit.best.epicenter, fit.best.origin_ms) + 6 * 300 * 300
+    }
+  }
+
+  // Nor while a distant place is as good as the estimate, to within half of any one pick's column.
+  claim every place: Place, origin_ms: Int {
+    if result.verdict is :located and place.squared_distance(fit.best.epicenter) > 10 * 10 {
+      every pick in fit.picks {
+        squared_error(fit.picks, place, origin_ms)
+          > squared_error(fit.picks, fit.best.epicenter, fit.best.origin_ms)
+            + 6 * (10 * pick.width) * (10 * pick.width)
+      }
     }
   }
 

@@ -1,10 +1,11 @@
 // The grid search. It's given the student's picks, and knows nothing else about the quake.
 import ./earth { Phase, Place, map_km, travel_ms }
-import ./record { Sample, sample_ms }
+import ./record { Sample, Scale, sample_ms }
 
 const place_count = map_km * map_km
 
-pub data Pick { station: Place, phase: Phase, sample: Sample }
+// `width` is what a column covered when the pick was marked. The search takes no notice of it.
+pub data Pick { station: Place, phase: Phase, sample: Sample, width: Scale }
 
 pub fn Pick.time_ms(self) -> Int { @sample * sample_ms }
 

@@ -1,11 +1,8 @@
 // The cursor, and the part of the record that's on the screen. The terminal can be resized at any
 // time, so each call is told how many columns the traces have.
-import ./record { Sample, sample_count }
+import ./record { Sample, Scale, sample_count }
 
 pub type Columns = Size where it >= 1
-
-// Samples to a column.
-pub type Scale = Int where 1 <= it <= sample_count
 
 // Each is a round number of seconds to a column.
 const zoom_steps: [Scale] = [1, 2, 5, 10, 25, 50, 100]

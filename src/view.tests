@@ -1,11 +1,12 @@
 // A Session runs the view with no terminal.
 import ./app { Action }
+import ./doubt
 import ./earth { Phase, Place }
-import ./locate { Pick, Source }
+import ./locate { Fit, Pick, Source }
 import ./network { StationIndex }
 import ./perfect
-import ./quake { Quake }
-import ./scene { Scene }
+import ./quake { Quake, QuakeNumber }
+import ./scene { Scene, ms_of, words_after }
 import ./timeline { Zoom }
 
 const up = "\x1b[A"
@@ -203,6 +204,7 @@ test "x takes one pick, and leaves none that's drawn nearer the cursor" (
     station: shot.quake.stations[scene.selected],
     phase,
     sample: (cursor + Int(offsets[Int(phase)]) * ruler.scale / 64).clamp(0, 3999),
+    width: 1,
   })
 
   var player = Player(app.with_picks(shot.app, picks), (scene.columns, scene.rows))
@@ -272,6 +274,65 @@ test "picks that are made zoomed out leave a quake and its mirror image in doubt
   shot = Scene { number: 1910 }.shoot_app(player.screen.app)
   expect shot.quake.source.epicenter == Place { east: 117, north: 36 }
   expect shot.panel()[12][17].char is '█' | '▀'
+}
+
+type Zooms = Int where 0 <= it <= 7
+
+// How the traces are shown: on how wide a terminal, and how many steps in from the whole record.
+data Sight { extra_columns: u8, zooms: Zooms }
+
+// Returns the time that a column then covers, going by the title.
+fn Player.look(edit self, sight: Sight) -> Int {
+  @session.resize((80 + Int(sight.extra_columns), 24))
+  ms_of(words_after(@press("0" + "+".repeat(sight.zooms)).text(), "cursor")[2])
+}
+
+// A plain model of which places fit, in seconds and floats.
+fn expect_places_that_fit(fit: Fit, widths_ms: [Int]) {
+  scatter = (F64(fit.least_misfit()) / F64(max(fit.picks.size - 3, 1))).sqrt() / 1000.0
+  error = max(max(0.3, scatter), F64(widths_ms.max() else 0) / 2000.0)
+  for north in 0..200 {
+    for east in 0..200 {
+      place = Place { east, north }
+      beyond = F64(fit.misfit(place) - fit.least_misfit()) / 1e6 - 6.0 * error * error
+      if beyond.abs() > 1e-5 { expect doubt.is_plausible(fit, place) == (beyond < 0.0) }
+    }
+  }
+}
+
+test "the places that fit allow for the zoom that each pick was last marked at" (
+  number: QuakeNumber,
+  marks: [(StationIndex, Phase, i8, Sight); 4],
+  last: Sight,
+) {
+  var player = Player(app.with_picks(App(number), Scene { number }.picks()))
+  var widths_ms = List.filled(10, 20)
+  for (station, phase, late, sight) in marks {
+    widths_ms[2 * station + Int(phase)] = player.look(sight)
+    _ = player.pick(station, phase, late: Int(late) / 4)
+    expect_places_that_fit(player.screen.app.fit, widths_ms)
+  }
+
+  fit = player.screen.app.fit
+  _ = player.look(last)
+  expect player.screen.app.fit == fit
+}
+
+// Each is within half a column of its arrival, once the origin time has taken up what they share.
+test "six picks in the right columns never rule out the truth, at any zoom" (
+  number: QuakeNumber,
+  sights: [Sight; 3],
+) {
+  quake = Quake(number)
+  var player = Player(App(number))
+  for station, sight in sights {
+    scale = player.look(sight) / 20
+    for phase in Phase.all {
+      onset = perfect.pick(quake.source, quake.stations[station], phase).sample
+      _ = player.pick(station, phase, late: -(onset % scale))
+      expect doubt.is_plausible(player.screen.app.fit, quake.source.epicenter)
+    }
+  }
 }
 
 test "r reveals the true location and arrival times, and hides them again" {
