@@ -1,18 +1,8 @@
 # Notes
 
 ## Open questions
-The spec leaves these to judgment. Each has the answer that the program gives today.
+The spec leaves this to judgment. It has the answer that the program gives today.
 
-- **How few picks are too few?** Fewer than four, or from fewer than three stations. There are
-  three unknowns (east, north and origin time), so three picks leave nothing to check a fit with.
-- **What fits "about equally well", and what is "distant"?** A place whose sum of squared
-  residuals is within six variances of the best (a 95% region), and more than 10 km from it. A
-  pick is taken to be good to 0.3 s, or to the scatter of the picks if that is larger.
-- **Is there an estimate after the first pick?** No. One pick fits every place exactly, so the
-  whole map lights up and no place is singled out.
-- **Should a pick that's made zoomed out count as less sure?** It doesn't, though a column can be
-  2 s wide. At 80 by 24, pick P and S in the right columns at stations 1 to 3 of quake 1910 without
-  zooming, and it's LOCATED "within 6 km", at the mirror image, 135 km from the truth.
 - **Should an S pick before its P pick rule out LOCATED?** It doesn't. It's accepted, and is fitted
   like any other, so near the quake it can pass as scatter.
 
@@ -22,14 +12,27 @@ The spec leaves these to judgment. Each has the answer that the program gives to
 2. Nothing but my picks moves the estimate, and only the waveforms hint at the answer until I ask
    for it.
 3. If my picks are too few, or fit a distant place about as well, the map says so loudly, and it
-   never hides a place that fits.
-4. Zooming never moves a pick or the cursor. A pick lands exactly where the cursor is.
+   never hides a place that fits. It never says LOCATED while a place over 10 km away fits,
+   allowing for how coarsely I marked my picks.
+4. Zooming never moves a pick or the cursor. A pick lands exactly where the cursor is. Zooming or
+   resizing after I mark it changes neither the estimate, the places that fit nor the banner.
 5. A sharp onset shows at every zoom, in the column where it happens, and no mark covers it.
 6. Every quake can be solved: each arrival is on its trace, at the time that the reveal gives.
+7. Widths only add doubt: a place that would fit without them still fits, and they never turn
+   UNSURE into LOCATED.
 
 ## Other rules that a user would notice
-- Picks that scatter by more than 0.6 s are reported as disagreeing. A fit whose plausible area
-  touches the map's edge isn't called located either.
+- Picks are too few if there are fewer than four, or they're from fewer than three stations. There
+  are three unknowns (east, north and origin time), so three picks leave nothing to check a fit with.
+- There's no estimate until the second pick. One pick fits every place exactly, so the whole map
+  lights up.
+- A pick's width is the time that a column covered when it was marked. Marking it again gives it
+  the width of that moment, even at the same time.
+- A place fits if its sum of squared residuals is within six variances of the best (a 95% region).
+  For that, picks are taken to be good to the largest of 0.3 s, their scatter, and half the greatest
+  width among them.
+- Picks that scatter by more than 0.6 s are reported as disagreeing, however wide they are. A fit
+  whose plausible area touches the map's edge isn't called located either.
 - The cursor and the zoom are shared by all stations. Records are 80 s long, at 50 samples a
   second, and the quake begins 2 to 10 s in.
 - Each trace is scaled to its own largest swing, and zooming doesn't change that scale.

@@ -1,6 +1,7 @@
 // How far a fit can be trusted. Like the fit, this follows from the picks alone.
 import ./earth { Place, map_km }
 import ./locate { Fit, squared_error }
+import ./record { sample_ms }
 
 pub const min_picks = 4
 pub const min_stations = 3
@@ -33,7 +34,8 @@ pub fn scatter(fit: Fit) -> Int { fit.least_misfit() / max(fit.picks.size - unkn
 
 // How much worse than the best a place may fit, and still be plausible.
 pub fn tolerance(fit: Fit) -> Int {
-  confidence_factor * max(scatter(fit), pick_error_ms * pick_error_ms)
+  error_ms = max(pick_error_ms, fit.greatest_width * sample_ms / 2)
+  confidence_factor * max(scatter(fit), error_ms * error_ms)
 }
 
 pub fn is_plausible(fit: Fit, place: Place) -> Bool {
@@ -79,6 +81,17 @@ spec fn is_clear_of_edge(fit: Fit) -> Bool {
 
 pub spec fn is_pinned_down(fit: Fit) -> Bool {
   has_enough_picks(fit) and picks_agree(fit) and fits_only_within(fit, 10) and is_clear_of_edge(fit)
+}
+
+// A place that would fit if the picks had no width still does. So widths can take LOCATED away,
+// but never grant it.
+pub proof fn widths_only_add_doubt(fit: Fit, place: Place) {
+  require fit.misfit(place) <= fit.least_misfit() + 6 * max(variance(fit), 300 * 300)
+
+  claim fits(fit, place)
+  claim if is_pinned_down(fit) {
+    place.squared_distance(fit.best.epicenter) <= 10 * 10 and is_inland(place)
+  }
 }
 
 pub fn assess(fit: Fit) -> Assessment uses nothing {

@@ -60,6 +60,20 @@ test "a pick that's seconds off is a conflict, and widens the plausible area" {
   expect verdict_of(picks) == :conflicting and tolerance(Fit(picks)) > clean
 }
 
+test "a pick is good to 0.3 s, or to half of the greatest width if that's more" {
+  (width, error_ms) = each((1, 300), (30, 300), (31, 310), (100, 1000))
+  var picks = perfect.picks(quake, ring)
+  picks[each(0, 7)].width = width
+  picks[3].width = width.ceil_div(2)
+  expect tolerance(Fit(picks)) == 6 * error_ms * error_ms
+}
+
+test "picks that scatter by over 0.6 s disagree, however wide they are" {
+  var picks = perfect.picks(quake, ring).map(pick => Pick { ..pick, width: 100 })
+  picks[0].sample += 100
+  expect 600 * 600 < scatter(Fit(picks)) < 1000 * 1000 and verdict_of(picks) == :conflicting
+}
+
 test "a best fit at the map's edge isn't trusted, since a better one may lie beyond" {
   source = Source { ..quake, epicenter: Place { east: 90, north: 199 } }
   expect verdict_of(perfect.picks(source, ring)) == :at_edge

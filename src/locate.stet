@@ -42,8 +42,11 @@ pub type Fit {
   pub readonly picks: List<Pick>,
   // If several places tie, this is one of them.
   pub readonly best: Source,
+  // The greatest width of any pick. It's kept, since judging each place on the map needs it.
+  pub readonly greatest_width: Int,
   misfits: List<Int>,
 }
+  claim @greatest_width == (@picks.map(pick => pick.width).max() else 0)
   claim @misfits.size == place_count
   // The best source has the least misfit of any place.
   claim @misfits[index_of(@best.epicenter)]
@@ -67,7 +70,8 @@ pub fn Fit.new(take picks: List<Pick>) -> Fit uses nothing {
   best_index = misfits.find_min_by(misfit => misfit) else panic("the map has places")
   epicenter = place_at(best_index)
   best = Source { epicenter, origin_ms: try_place(picks, epicenter).origin_ms }
-  Fit { picks, best, misfits }
+  greatest_width = picks.map(pick => pick.width).max() else 0
+  Fit { picks, best, greatest_width, misfits }
 }
 
 // The sum of the squared residuals, in square milliseconds, at the origin time that suits this

@@ -51,6 +51,11 @@ test "the order of the picks doesn't matter" {
   expect Fit(picks).best == Fit(picks.reversed()).best
 }
 
+test "the widths of the picks make no difference to the search" (picks: FewPicks) {
+  (fit, narrow) = (Fit(picks), Fit(picks.map(pick => Pick { ..pick, width: 1 })))
+  expect fit.best == narrow.best and fit.misfits == narrow.misfits
+}
+
 test "no place fits better in a plain model" (picks: FewPicks) {
   best = Fit(picks).estimate() else return
   least = root_misfit(picks, best.epicenter.east, best.epicenter.north)

@@ -6,10 +6,11 @@ import ./scene { Cell, Scene, Shot }
 type Rows = Int where 14 <= it <= 130
 type PickCount = Int where 1 <= it <= 10
 
-// Makes the first few of a quake's picks, each on its true arrival.
+// Makes the first few of a quake's picks, each on its true arrival at the closest zoom.
 fn with_picks(number: QuakeNumber, count: Int) -> App {
   quake = Quake(number)
   var app = App(number)
+  for _ in 0..6 { app.apply(:zoom(:closer), 40) }
   for at, pick in perfect.picks(quake.source, quake.stations)[..count] {
     for action in [Action.select(at / 2), :move_to(pick.sample), :mark(pick.phase)] {
       app.apply(action, 40)

@@ -16,6 +16,9 @@ import ./view { Screen }
 // What the student did about one arrival. `off` is in samples.
 pub type Attempt = exact | skipped | off(i8)
 
+// From the closest zoom to the whole record on the narrowest lanes.
+type Width = Int where 1 <= it <= 106
+
 type Zooms = Int where 0 <= it <= 7
 type Columns = Int where 80 <= it <= 200
 type Rows = Int where 24 <= it <= 60
@@ -24,6 +27,8 @@ pub data Scene {
   number: QuakeNumber = 8,
   // P and then S at each station in turn.
   attempts: [Attempt; 10] = [:exact; 10],
+  // In the same order. With none, all were marked at the closest zoom.
+  widths: [Width; 10]? = none,
   selected: StationIndex = 0,
   // The cursor is put near one of the selected station's arrivals, so that marks are in view.
   cursor: (Phase, i8) = (:p, 0),
@@ -38,7 +43,8 @@ fn moved(sample: Sample, by: i8) -> Sample { (sample + Int(by)).clamp(0, 3999) }
 pub fn Scene.picks(self) -> List<Pick> {
   quake = Quake(@number)
   var picks = List<Pick>()
-  for at, pick in perfect.picks(quake.source, quake.stations) {
+  for at, exact in perfect.picks(quake.source, quake.stations) {
+    pick = if @widths is some(widths) { Pick { ..exact, width: widths[at] } } else { exact }
     match @attempts[at] {
       :exact => picks.push(pick)
       :skipped => {}

@@ -17,6 +17,7 @@ const shift_right = "\x1b[1;2C"
 const escape = "\x1b"
 const home = "\x1b[H"
 const end = "\x1b[F"
+const closest_zoom = "++++++"
 
 type Player { screen: Screen, session: ui.Session }
 
@@ -241,6 +242,7 @@ const mirrored_quake = 8
 
 test "a mirror image is flagged until a station off the line is picked" {
   var player = Player(App(mirrored_quake))
+  _ = player.press(closest_zoom)
   for station in 0..4 {
     for phase in Phase.all { _ = player.pick(station, phase) }
   }
@@ -274,6 +276,37 @@ test "picks that are made zoomed out leave a quake and its mirror image in doubt
   shot = Scene { number: 1910 }.shoot_app(player.screen.app)
   expect shot.quake.source.epicenter == Place { east: 117, north: 36 }
   expect shot.panel()[12][17].char is '█' | '▀'
+}
+
+test "zooming in or resizing afterward makes coarse picks no better" {
+  var player = Player(App(1910))
+  _ = player.mark_times(coarse_times)
+  zoomed = player.press(closest_zoom).text()
+  player.session.resize((160, 48))
+  for screen in [zoomed, player.press("").text()] {
+    expect screen.contains("0.02 s a column")
+    expect screen.contains("UNSURE: FAR PLACES FIT TOO") and screen.contains("up to 149 km")
+    expect screen.contains("? 117 km E, 171 km N") and screen.contains("origin 8.81 s")
+  }
+}
+
+test "a pick that's marked again takes the width of that moment" {
+  var player = Player(App(8))
+  _ = player.press(closest_zoom)
+  _ = player.mark_times([(3016, 4514), (2220, 3150), (1578, 2050), (1680, 2224), (2676, 3930)])
+  player.screen.app.apply(:move_to(3016 / 2), 40)
+  for (typed, column, banner, distance) in [
+    ("1", "0.02", "LOCATED", "within 4 km"),
+    ("----p", "0.50", "LOCATED", "within 4 km"),
+    ("-p", "1.00", "LOCATED", "within 7 km"),
+    ("-p", "2.00", "UNSURE: FAR PLACES FIT TOO", "up to 13 km"),
+    (closest_zoom + "p", "0.02", "LOCATED", "within 4 km"),
+  ] {
+    screen = player.press(typed).text()
+    expect screen.contains("{column} s a column") and screen.contains("P picked 30.16")
+    expect screen.contains(banner) and screen.contains(distance)
+    expect screen.contains("53 km E, 136 km N") and screen.contains("origin 9.19 s")
+  }
 }
 
 type Zooms = Int where 0 <= it <= 7
