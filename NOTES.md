@@ -31,6 +31,8 @@ The spec leaves this to judgment. It has the answer that the program gives today
 - A place fits if its sum of squared residuals is within six variances of the best (a 95% region).
   For that, picks are taken to be good to the largest of 0.3 s, their scatter, and half the greatest
   width among them.
+- A pick that's wider than 0.6 s is coarse. While far places fit and there's a coarse pick, the
+  advice gives the distance, and says to zoom in and mark the flagged picks again.
 - Picks that scatter by more than 0.6 s are reported as disagreeing, however wide they are. A fit
   whose plausible area touches the map's edge isn't called located either.
 - The cursor and the zoom are shared by all stations. Records are 80 s long, at 50 samples a

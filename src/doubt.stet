@@ -1,6 +1,6 @@
 // How far a fit can be trusted. Like the fit, this follows from the picks alone.
 import ./earth { Place, map_km }
-import ./locate { Fit, squared_error }
+import ./locate { Fit, Pick, squared_error }
 import ./record { sample_ms }
 
 pub const min_picks = 4
@@ -42,6 +42,13 @@ pub fn is_plausible(fit: Fit, place: Place) -> Bool {
   claim result == fits(fit, place)
 
   fit.misfit(place) - fit.least_misfit() <= tolerance(fit)
+}
+
+// Whether the pick is so wide that it's less sure than any pick is taken to be.
+pub fn is_coarse(pick: Pick) -> Bool {
+  claim result == (20 * pick.width > 600)
+
+  pick.width * sample_ms > 2 * pick_error_ms
 }
 
 pub fn station_count(fit: Fit) -> Int { Set.of(fit.picks.map(pick => pick.station)).size }

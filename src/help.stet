@@ -15,6 +15,7 @@ const lines = [
   "Traces   P S     your picks",
   "         p s     arrivals that the estimate predicts",
   "         P+0.12  this pick is 0.12 s later than predicted",
+  "         ~P      it was marked too far zoomed out: zoom in and redo it",
   "Map      █       places that fit about as well as the best",
   "         + ?     the best fit, which is a ? while it's in doubt",
   "         ▲ △     stations with and without picks",

@@ -1,6 +1,7 @@
 // The left of the screen: a lane for each station, above a time axis.
 import extra/tui { Color, Frame, Run, Style }
 import ./app { App }
+import ./doubt
 import ./earth { Phase }
 import ./format
 import ./layout { Layout, gutter_columns }
@@ -35,7 +36,7 @@ fn draw_lane(edit lane: Frame, app: App, station: StationIndex, window: Window) 
   lane.put(0, 0, " Sta {station + 1} ", name_style)
 
   for phase in Phase.all {
-    lane.put_row(1, 1 + Int(phase), [residual(app, station, phase)])
+    lane.put_row(0, 1 + Int(phase), [flag(app, station, phase), residual(app, station, phase)])
   }
 
   var lines = marks.lines(app, station, window)
@@ -73,6 +74,14 @@ fn draw_lane(edit lane: Frame, app: App, station: StationIndex, window: Window) 
         lane.put(at, row + 1, crossing.glyph, theme.ink(crossing.color))
       }
     }
+  }
+}
+
+fn flag(app: App, station: StationIndex, phase: Phase) -> Run {
+  if app.pick(station, phase) is some(pick) and doubt.is_coarse(pick) {
+    Run { text: theme.coarse_glyph, style: theme.badge(theme.doubtful) }
+  } else {
+    Run { text: " ", style: theme.plain }
   }
 }
 

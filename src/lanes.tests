@@ -78,9 +78,13 @@ test "each lane has the dots of its own trace and no others, whatever marks cros
   for station in 0..5 { expect_trace(shot, station) }
 }
 
-// The figure in the gutter, after the phase's letter.
+fn gutter_of(shot: Shot, station: StationIndex, phase: Phase) -> List<Cell> {
+  copy shot.cells[shot.row_of(" Sta {station + 1} ") + 1 + Int(phase)][..8]
+}
+
+// The figure in the gutter, after any flag and the phase's letter.
 fn figure_beside(shot: Shot, station: StationIndex, phase: Phase) -> Text {
-  gutter = text_of(shot.cells[shot.row_of(" Sta {station + 1} ") + 1 + Int(phase)][..8])
+  gutter = text_of(gutter_of(shot, station, phase)[1..])
   (gutter.trim().strip_prefix(phase.letter) else panic("{gutter} is for another phase")).trim()
 }
 
@@ -109,6 +113,24 @@ test "figures and predicted times wait for the second pick" {
   shot = Scene {}.shoot_with(Scene {}.picks()[..each(0..=2)])
   expect_figures(shot)
   expect_readouts(shot)
+}
+
+fn expect_flags(shot: Shot) {
+  for station in 0..5 {
+    for phase in Phase.all {
+      is_coarse = shot.pick(station, phase) is some(pick) and 20 * pick.width > 600
+      expect gutter_of(shot, station, phase)[0].char == if is_coarse { '~' } else { ' ' }
+    }
+  }
+}
+
+test "just the picks that are wider than 0.6 s are flagged, at every station" (scene: Scene) {
+  expect_flags(scene.shoot())
+}
+
+test "a pick of exactly 0.6 s isn't flagged, and a wider one is, even if it's the only one" {
+  scene = Scene { widths: [31, 30, 30, 31, 1, 106, 29, 32, 30, 31] }
+  expect_flags(scene.shoot_with(scene.picks()[..each(1, 10)]))
 }
 
 test "a pick that's a second late is plus most of that, and an early one is minus" {

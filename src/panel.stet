@@ -89,6 +89,10 @@ fn advice(fit: Fit, assessment: Assessment) -> [Text; 2] {
       "They scatter by {format.seconds(doubt.scatter(fit).isqrt())} s.",
       "Zoom in and check each one.",
     ]
+    :ambiguous if fit.picks.any(pick => doubt.is_coarse(pick)) => [
+      "Places up to {reach_km} km away fit.",
+      "Zoom in, mark {theme.coarse_glyph} picks again.",
+    ]
     :ambiguous => ["Places up to {reach_km} km from ? fit", "about as well as it does."]
     :at_edge => ["A better fit may lie beyond", "the edge of the map."]
     :located => ["Every place that fits is", "within {reach_km} km of the +."]

@@ -68,6 +68,9 @@ fn expect_true_advice(shot: Shot) {
   said = captions(shot)[..2].join(" ")
   match text_of(shot.panel()[0]).trim() {
     "LOCATED" => expect said == "Every place that fits is within {reach_of(fit)} km of the +."
+    "UNSURE: FAR PLACES FIT TOO" if fit.picks.any(pick => 20 * pick.width > 600) => {
+      expect said == "Places up to {reach_of(fit)} km away fit. Zoom in, mark ~ picks again."
+    }
     "UNSURE: FAR PLACES FIT TOO" => {
       expect said == "Places up to {reach_of(fit)} km from ? fit about as well as it does."
     }
@@ -86,6 +89,14 @@ fn expect_true_advice(shot: Shot) {
 
 test "the figures in each kind of advice are true" {
   expect_true_advice(shot_with(each(Verdict.all)))
+}
+
+test "the advice is to mark picks again only if one is wider than 0.6 s" {
+  var picks = shot_with(:ambiguous).app.fit.picks
+  picks[5].width = each(30, 31)
+  shot = Scene {}.shoot_with(picks)
+  expect captions(shot)[1].starts_with("Zoom in") == (picks[5].width == 31)
+  expect_true_advice(shot)
 }
 
 test "the figures in the advice are true of any picks" (scene: Scene) {

@@ -15,6 +15,7 @@ pub const doubtful: Color = :numbered(208)
 pub const estimate: Color = :numbered(203)
 
 pub const truth_glyph = "★"
+pub const coarse_glyph = "~"
 
 pub const plain = ink(:numbered(252))
 pub const muted = ink(:numbered(245))

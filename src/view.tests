@@ -263,6 +263,8 @@ fn Player.mark_times(edit self, times: [(Int, Int)]) -> Text {
   @press("").text()
 }
 
+fn flag_count(screen: Str) -> Int { screen.lines().count(line => line.starts_with("~")) }
+
 // The columns of the whole record that hold quake 1910's arrivals.
 const coarse_times = [(2400, 3400), (2000, 2800), (2200, 3200)]
 
@@ -271,6 +273,7 @@ test "picks that are made zoomed out leave a quake and its mirror image in doubt
   screen = player.mark_times(coarse_times)
   expect screen.contains("UNSURE: FAR PLACES FIT TOO") and screen.contains("up to 149 km")
   expect screen.contains("? 117 km E, 171 km N") and screen.contains("origin 8.81 s")
+  expect flag_count(screen) == 6 and screen.contains("Zoom in, mark ~ picks again.")
 
   // The truth is in the upper half of this cell of the map.
   shot = Scene { number: 1910 }.shoot_app(player.screen.app)
@@ -284,7 +287,7 @@ test "zooming in or resizing afterward makes coarse picks no better" {
   zoomed = player.press(closest_zoom).text()
   player.session.resize((160, 48))
   for screen in [zoomed, player.press("").text()] {
-    expect screen.contains("0.02 s a column")
+    expect screen.contains("0.02 s a column") and flag_count(screen) == 6
     expect screen.contains("UNSURE: FAR PLACES FIT TOO") and screen.contains("up to 149 km")
     expect screen.contains("? 117 km E, 171 km N") and screen.contains("origin 8.81 s")
   }
@@ -295,16 +298,17 @@ test "a pick that's marked again takes the width of that moment" {
   _ = player.press(closest_zoom)
   _ = player.mark_times([(3016, 4514), (2220, 3150), (1578, 2050), (1680, 2224), (2676, 3930)])
   player.screen.app.apply(:move_to(3016 / 2), 40)
-  for (typed, column, banner, distance) in [
-    ("1", "0.02", "LOCATED", "within 4 km"),
-    ("----p", "0.50", "LOCATED", "within 4 km"),
-    ("-p", "1.00", "LOCATED", "within 7 km"),
-    ("-p", "2.00", "UNSURE: FAR PLACES FIT TOO", "up to 13 km"),
-    (closest_zoom + "p", "0.02", "LOCATED", "within 4 km"),
+  for (typed, column, banner, distance, flags) in [
+    ("1", "0.02", "LOCATED", "within 4 km", 0),
+    ("----p", "0.50", "LOCATED", "within 4 km", 0),
+    ("-p", "1.00", "LOCATED", "within 7 km", 1),
+    ("-p", "2.00", "UNSURE: FAR PLACES FIT TOO", "up to 13 km", 1),
+    (closest_zoom + "p", "0.02", "LOCATED", "within 4 km", 0),
   ] {
     screen = player.press(typed).text()
     expect screen.contains("{column} s a column") and screen.contains("P picked 30.16")
     expect screen.contains(banner) and screen.contains(distance)
+    expect flag_count(screen) == flags and screen.lines()[2].starts_with("~P") == (flags == 1)
     expect screen.contains("53 km E, 136 km N") and screen.contains("origin 9.19 s")
   }
 }
@@ -424,6 +428,7 @@ test "n goes on to a fresh quake, and asks first if that would lose unfinished w
 test "the help fits the smallest terminal, and takes the keys until it's closed" {
   screen = screen_after("?")
   expect screen.contains("Each trace jumps twice") and screen.contains("once it's revealed")
+  expect screen.contains("~P      it was marked too far zoomed out")
   expect not screen.contains("…")
   expect screen_after("?lpr" + each(escape, "?", "q", "\r")) == screen_after("")
 }
