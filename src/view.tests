@@ -372,6 +372,20 @@ test "six picks in the right columns never rule out the truth, at any zoom" (
   }
 }
 
+test "an S that isn't after its P is never LOCATED, however well the picks fit" {
+  var player = Player(App(11))
+  _ = player.press(closest_zoom)
+  times = [(3392, 5458), (2160, 3346), (2842, 4514), (670, each(668, 670)), (2348, 3668)]
+  screen = player.mark_times(times)
+  expect screen.contains("UNSURE: S MUST FOLLOW P") and screen.contains("At station 4,")
+  expect screen.contains("? 153 km E, 34 km N")
+
+  player.screen.app.apply(:move_to(792 / 2), 40)
+  mended = player.press("4s").text()
+  expect mended.contains("LOCATED") and mended.contains("within 3 km")
+  expect mended.contains("+ 152 km E, 36 km N")
+}
+
 test "r reveals the true location and arrival times, and hides them again" {
   var player = Player(App(8))
   for station in 0..5 { _ = player.pick(station, :p, late: 5 * station) }
