@@ -86,8 +86,20 @@ spec fn is_clear_of_edge(fit: Fit) -> Bool {
   }
 }
 
+pub spec fn every_s_follows_p(fit: Fit) -> Bool {
+  every p in fit.picks {
+    every s in fit.picks {
+      if p.station == s.station and p.phase == :p and s.phase == :s { p.sample < s.sample }
+    }
+  }
+}
+
 pub spec fn is_pinned_down(fit: Fit) -> Bool {
-  has_enough_picks(fit) and picks_agree(fit) and fits_only_within(fit, 10) and is_clear_of_edge(fit)
+  every_s_follows_p(fit)
+    and has_enough_picks(fit)
+    and picks_agree(fit)
+    and fits_only_within(fit, 10)
+    and is_clear_of_edge(fit)
 }
 
 // A place that would fit if the picks had no width still does. So widths can take LOCATED away,

@@ -1,4 +1,6 @@
 import ./earth { Place }
+import ./locate { Pick }
+import ./network { StationIndex }
 import ./perfect
 import ./quake { Quake }
 import ./scene { Scene, Shot, ms_of, text_of, words_after }
@@ -83,6 +85,10 @@ fn expect_true_advice(shot: Shot) {
       stations = shot.quake.stations.count(place => fit.picks.any(pick => pick.station == place))
       expect said.ends_with("You have {fit.picks.size} from {stations}.")
     }
+    "UNSURE: S MUST FOLLOW P" => {
+      station = first_out_of_order(shot) else panic("every S follows its P")
+      expect said == "At station {station + 1}, S isn't after P. Zoom in and check them both."
+    }
     else => expect not said.bytes.any(byte => byte.is_digit())
   }
 }
@@ -101,6 +107,34 @@ test "the advice is to mark picks again only if one is wider than 0.6 s" {
 
 test "the figures in the advice are true of any picks" (scene: Scene) {
   expect_true_advice(scene.shoot())
+}
+
+// The lowest-numbered station whose S isn't after its P.
+fn first_out_of_order(shot: Shot) -> Int? {
+  [0, 1, 2, 3, 4].find_where(
+    station => shot.pick(station, :p) is some(p)
+      and shot.pick(station, :s) is some(s)
+      and s.sample <= p.sample
+  )
+}
+
+test "an S that isn't after its P comes before every other doubt, and its station is named" (
+  scene: Scene,
+  gaps: Map<StationIndex, i8>,
+) {
+  // Each of these stations has its S put just before or after its P.
+  stations = Quake(scene.number).stations
+  var picks = scene.picks()
+  for station, gap in gaps {
+    p = picks.first_where(pick => pick.is_for(stations[station], :p)) else continue
+    picks.retain(pick => not pick.is_for(stations[station], :s))
+    picks.insert(0, Pick { ..p, phase: :s, sample: (p.sample + Int(gap)).clamp(0, 3999) })
+  }
+
+  shot = scene.shoot_with(picks)
+  is_reported = text_of(shot.panel()[0]).trim() == "UNSURE: S MUST FOLLOW P"
+  expect is_reported == (first_out_of_order(shot) is not none)
+  expect_true_advice(shot)
 }
 
 // Checks the two lines about a source, and returns whatever follows its origin time.
