@@ -1,10 +1,7 @@
 # Notes
 
 ## Open questions
-The spec leaves this to judgment. It has the answer that the program gives today.
-
-- **Should an S pick before its P pick rule out LOCATED?** It doesn't. It's accepted, and is fitted
-  like any other, so near the quake it can pass as scatter.
+None.
 
 ## Rules that must always hold
 1. The estimate is the best fit to my current picks: no other place on the map, at any origin
@@ -12,8 +9,8 @@ The spec leaves this to judgment. It has the answer that the program gives today
 2. Nothing but my picks moves the estimate, and only the waveforms hint at the answer until I ask
    for it.
 3. If my picks are too few, or fit a distant place about as well, the map says so loudly, and it
-   never hides a place that fits. It never says LOCATED while a place over 10 km away fits,
-   allowing for how coarsely I marked my picks.
+   never hides a place that fits. It never says LOCATED while a station's S isn't after its P, or
+   while a place over 10 km away fits, allowing for how coarsely I marked my picks.
 4. Zooming never moves a pick or the cursor. A pick lands exactly where the cursor is. Zooming or
    resizing after I mark it changes neither the estimate, the places that fit nor the banner.
 5. A sharp onset shows at every zoom, in the column where it happens, and no mark covers it.
@@ -22,6 +19,9 @@ The spec leaves this to judgment. It has the answer that the program gives today
    UNSURE into LOCATED.
 
 ## Other rules that a user would notice
+- While a station's S pick is at or before its P pick, the banner is UNSURE: S MUST FOLLOW P, ahead
+  of every other doubt, and the advice names the lowest-numbered such station. Those picks are
+  accepted and fitted like any others.
 - Picks are too few if there are fewer than four, or they're from fewer than three stations. There
   are three unknowns (east, north and origin time), so three picks leave nothing to check a fit with.
 - There's no estimate until the second pick. One pick fits every place exactly, so the whole map

@@ -19,7 +19,7 @@ const unknowns = 3
 // Chi-squared for 95% confidence in two coordinates.
 const confidence_factor = 6
 
-pub type Verdict = too_few | conflicting | ambiguous | at_edge | located
+pub type Verdict = out_of_order | too_few | conflicting | ambiguous | at_edge | located
 
 pub data Assessment {
   verdict: Verdict,
@@ -49,6 +49,14 @@ pub fn is_coarse(pick: Pick) -> Bool {
   claim result == (20 * pick.width > 600)
 
   pick.width * sample_ms > 2 * pick_error_ms
+}
+
+// Whether the station's S pick is at or before its P pick, which no quake could cause.
+pub fn is_out_of_order(fit: Fit, station: Place) -> Bool {
+  fit.picks.any(
+    p => p.is_for(station, :p)
+      and fit.picks.any(s => s.is_for(station, :s) and s.sample <= p.sample)
+  )
 }
 
 pub fn station_count(fit: Fit) -> Int { Set.of(fit.picks.map(pick => pick.station)).size }
@@ -150,12 +158,16 @@ pub fn assess(fit: Fit) -> Assessment uses nothing {
   // Good picks are always called located, and any doubt that's reported is real.
   claim (result.verdict is :located) == is_pinned_down(fit)
   claim match result.verdict {
+    :out_of_order => not every_s_follows_p(fit)
     :too_few => not has_enough_picks(fit)
     :conflicting => not picks_agree(fit)
     :ambiguous => not fits_only_within(fit, 10)
     :at_edge => not is_clear_of_edge(fit)
     :located => true
   }
+
+  // An impossible pair of picks comes before every other doubt.
+  claim every_s_follows_p(fit) or result.verdict is :out_of_order
 
   // No place that fits is beyond the reach, and a kilometer less would leave one out.
   claim result.reach_km >= 0 and fits_only_within(fit, result.reach_km)
@@ -197,7 +209,9 @@ pub fn assess(fit: Fit) -> Assessment uses nothing {
     }
   }
 
-  verdict: Verdict = if fit.picks.size < min_picks or station_count(fit) < min_stations {
+  verdict: Verdict = if fit.picks.any(pick => is_out_of_order(fit, pick.station)) {
+    :out_of_order
+  } else if fit.picks.size < min_picks or station_count(fit) < min_stations {
     :too_few
   } else if scatter(fit) > max_scatter_ms * max_scatter_ms {
     :conflicting

@@ -7,14 +7,16 @@ import ./format
 import ./layout { Layout }
 import ./locate { Fit, Source }
 import ./map
+import ./network { Network }
 import ./theme
 
 table headline(verdict: Verdict) -> Str {
-  :too_few     => "UNSURE: TOO FEW PICKS"
-  :conflicting => "UNSURE: PICKS DISAGREE"
-  :ambiguous   => "UNSURE: FAR PLACES FIT TOO"
-  :at_edge     => "UNSURE: AT THE MAP'S EDGE"
-  :located     => "LOCATED"
+  :out_of_order => "UNSURE: S MUST FOLLOW P"
+  :too_few      => "UNSURE: TOO FEW PICKS"
+  :conflicting  => "UNSURE: PICKS DISAGREE"
+  :ambiguous    => "UNSURE: FAR PLACES FIT TOO"
+  :at_edge      => "UNSURE: AT THE MAP'S EDGE"
+  :located      => "LOCATED"
 }
 
 pub fn draw(edit frame: Frame, app: App, layout: Layout) {
@@ -27,6 +29,10 @@ pub fn draw(edit frame: Frame, app: App, layout: Layout) {
     } else {
       title.starts_with("UNSURE: ") and shown_color == theme.doubtful
     }
+  }
+
+  claim before draw_border(_, _, title, _) {
+    (title == "UNSURE: S MUST FOLLOW P") == not doubt.every_s_follows_p(app.fit)
   }
 
   claim before map.draw(_, _, shown_as_trusted) {
@@ -43,7 +49,10 @@ pub fn draw(edit frame: Frame, app: App, layout: Layout) {
   draw_border(edit frame, chart.rows, headline(assessment.verdict), color)
 
   top = chart.rows + 2
-  for row, line in advice(app.fit, assessment) { frame.put(0, top + row, line, theme.ink(color)) }
+  for row, line in advice(app.fit, app.stations(), assessment) {
+    frame.put(0, top + row, line, theme.ink(color))
+  }
+
   if app.fit.estimate() is some(estimate) {
     draw_source(edit frame, top + 2, map.estimate_glyph(is_trusted), theme.estimate, estimate)
   }
@@ -74,9 +83,14 @@ fn draw_border(edit frame: Frame, map_rows: Size, title: Str, color: Color) {
 }
 
 // Two lines, which fit the narrowest panel.
-fn advice(fit: Fit, assessment: Assessment) -> [Text; 2] {
+fn advice(fit: Fit, stations: Network, assessment: Assessment) -> [Text; 2] {
   reach_km = assessment.reach_km
   match assessment.verdict {
+    :out_of_order => {
+      station = stations.find_where(place => doubt.is_out_of_order(fit, place))
+        else panic("every pick is at a station")
+      ["At station {station + 1}, S isn't after P.", "Zoom in and check them both."]
+    }
     :too_few if fit.picks.is_empty() => [
       "Slide to where a trace first",
       "jumps, zoom in, and press p.",

@@ -15,6 +15,7 @@ fn shot_with(verdict: Verdict) -> Shot {
   quake = Quake(8)
   var picks = perfect.picks(quake.source, quake.stations)
   match verdict {
+    :out_of_order => picks[5].sample = picks[4].sample
     :too_few => picks.truncate(3)
     :conflicting => picks[0].sample += 250
     :ambiguous => picks.truncate(8)
@@ -30,6 +31,7 @@ fn shot_with(verdict: Verdict) -> Shot {
 
 test "each verdict has its own banner, and only LOCATED is green and marked with a plus" {
   (verdict, title, first_advice) = each(
+    (Verdict.out_of_order, "UNSURE: S MUST FOLLOW P", "At station 3, "),
     (Verdict.too_few, "UNSURE: TOO FEW PICKS", "Needs 4 picks from 3 stations."),
     (Verdict.conflicting, "UNSURE: PICKS DISAGREE", "They scatter by "),
     (Verdict.ambiguous, "UNSURE: FAR PLACES FIT TOO", "Places up to "),

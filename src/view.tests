@@ -233,7 +233,9 @@ test "a bad pick brings the doubt back, and erasing it clears that" {
     for phase in Phase.all { _ = player.pick(station, phase) }
   }
 
-  expect player.pick(2, :p, late: 250).contains("UNSURE: PICKS DISAGREE")
+  // This station's S is less than 5 s after its P.
+  (phase, banner) = each((Phase.s, "UNSURE: PICKS DISAGREE"), (Phase.p, "UNSURE: S MUST FOLLOW P"))
+  expect player.pick(2, phase, late: 250).contains(banner)
   expect player.press("x").text().contains("LOCATED")
 }
 
@@ -384,6 +386,16 @@ test "an S that isn't after its P is never LOCATED, however well the picks fit" 
   mended = player.press("4s").text()
   expect mended.contains("LOCATED") and mended.contains("within 3 km")
   expect mended.contains("+ 152 km E, 36 km N")
+}
+
+test "the advice names the lowest-numbered station whose S isn't after its P" {
+  var player = Player(App(8))
+  for (typed, station) in [("5ps", 5), ("2ps", 2), ("x", 5)] {
+    screen = player.press(typed).text()
+    expect screen.contains("UNSURE: S MUST FOLLOW P") and screen.contains("At station {station},")
+  }
+
+  expect player.press("5x").text().contains("UNSURE: TOO FEW PICKS")
 }
 
 test "r reveals the true location and arrival times, and hides them again" {
