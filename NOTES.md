@@ -46,5 +46,7 @@ None.
 - The distance in the advice below the map is rounded up to a whole kilometer.
 - Picks can still be changed after the reveal.
 - The next quake has the next number. `n` asks first if there are picks and the answer is hidden.
-- Nothing is saved. `q` quits at once, except in a dialog, which it closes.
-- On a terminal that's too small, the exercise waits unchanged until there's room.
+- Nothing is saved. `q` asks first just when `n` does. Then `y` quits, and Esc, `n` or `q` goes back
+  with nothing changed. In any other dialog, `q` closes it. Ctrl-C always quits at once.
+- On a terminal that's too small, the exercise waits unchanged until there's room, and `q` quits
+  at once.

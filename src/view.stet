@@ -23,26 +23,29 @@ const key_hints = [
   ("q", "quit"),
 ]
 
-type Dialog = help | confirm_next_quake
+type Dialog = help | confirm_next_quake | confirm_quit
 
 pub data Screen { app: App, dialog: Dialog? = none }
 
 // This runs several times for each key, so the state changes only inside a handler.
 pub fn show(edit screen: Screen) {
   ui.with_size((columns, rows) => {
-    layout = Layout.of_screen(columns, rows) else return ui.text(
-      "Make the terminal at least {min_columns} by {min_rows}, or press q to quit."
-    )
+    layout = Layout.of_screen(columns, rows) else return ask_for_room()
 
     handle_keys(edit screen, layout)
     ui.canvas((edit frame) => draw(edit frame, screen.app, layout))
     match screen.dialog {
       :help => help_dialog(edit screen)
       :confirm_next_quake => next_quake_dialog(edit screen, layout)
+      :confirm_quit => quit_dialog(edit screen)
       none => {}
     }
   })
+}
 
+// There may be no room for a dialog either, so q doesn't ask first.
+fn ask_for_room() {
+  ui.text("Make the terminal at least {min_columns} by {min_rows}, or press q to quit.")
   if ui.is_pressed(:char('q')) { ui.quit() }
 }
 
@@ -63,6 +66,10 @@ fn handle_keys(edit screen: Screen, layout: Layout) {
       screen.app.apply(:next_quake, layout.trace_columns)
     }
   }
+
+  if ui.is_pressed(:char('q')) {
+    if screen.app.has_unfinished_work() { screen.dialog = :confirm_quit } else { ui.quit() }
+  }
 }
 
 fn help_dialog(edit screen: Screen) {
@@ -80,6 +87,14 @@ fn next_quake_dialog(edit screen: Screen, layout: Layout) {
       screen.app.apply(:next_quake, layout.trace_columns)
       screen.dialog = none
     }
+  })
+}
+
+fn quit_dialog(edit screen: Screen) {
+  ui.dialog("quit", "Quit?", () => {
+    ui.text("Your picks will be lost. Press y to quit, or Esc to stay.")
+    if is_dismissed() or ui.is_pressed(:char('n')) { screen.dialog = none }
+    if ui.is_pressed(:char('y')) { ui.quit() }
   })
 }
 

@@ -54,7 +54,11 @@ fn play(columns: u16, rows: u16) {
   terminal.add("r".bytes)
   wait_for(terminal, edit screen, "★ 53 km E, 136 km N")
   wait_for(terminal, edit screen, "origin 9.19 s, 0 km away")
-  terminal.add("q".bytes)
+
+  // With the answer hidden again, q asks first.
+  terminal.add("rq".bytes)
+  wait_for(terminal, edit screen, "Press y to quit")
+  terminal.add("y".bytes)
 
   // Read to the end, since it can't end while the terminal's buffer is full.
   while tasks.limit_waits(patience, () => terminal.next()) is not none {}
