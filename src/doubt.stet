@@ -178,7 +178,7 @@ pub fn assess(fit: Fit) -> Assessment uses nothing {
   for north in 0..map_km {
     invariant is_plausible(fit, farthest)
     invariant every seen: Place {
-      if seen.north < north and is_plausible(fit, seen) {
+      if seen.north < north and fits(fit, seen) {
         seen.squared_distance(best) <= farthest.squared_distance(best)
       }
     }
@@ -190,8 +190,7 @@ pub fn assess(fit: Fit) -> Assessment uses nothing {
     for east in 0..map_km {
       invariant is_plausible(fit, farthest)
       invariant every seen: Place {
-        if (seen.north < north or (seen.north == north and seen.east < east))
-            and is_plausible(fit, seen) {
+        if (seen.north < north or (seen.north == north and seen.east < east)) and fits(fit, seen) {
           seen.squared_distance(best) <= farthest.squared_distance(best)
         }
       }
@@ -207,6 +206,11 @@ pub fn assess(fit: Fit) -> Assessment uses nothing {
       if place.squared_distance(best) > farthest.squared_distance(best) { farthest = place }
       if place.is_on_edge() { touches_edge = true }
     }
+  }
+
+  // The tolerance allows for the widest pick, and so for each of them.
+  prove every pick in fit.picks {
+    (10 * pick.width) * (10 * pick.width) <= half_width(fit) * half_width(fit)
   }
 
   verdict: Verdict = if fit.picks.any(pick => is_out_of_order(fit, pick.station)) {

@@ -42,11 +42,11 @@ pub type Fit {
   pub readonly picks: List<Pick>,
   // If several places tie, this is one of them.
   pub readonly best: Source,
-  // The greatest width of any pick. It's kept, since judging each place on the map needs it.
-  pub readonly greatest_width: Int,
+  // Of any pick, or 1 if there are none. It's kept, since judging each place on the map needs it.
+  pub readonly greatest_width: Scale,
   misfits: List<Int>,
 }
-  claim @greatest_width == (@picks.map(pick => pick.width).max() else 0)
+  claim @greatest_width == (@picks.map(pick => pick.width).max() else 1)
   claim @misfits.size == place_count
   // The best source has the least misfit of any place.
   claim @misfits[index_of(@best.epicenter)]
@@ -70,7 +70,7 @@ pub fn Fit.new(take picks: List<Pick>) -> Fit uses nothing {
   best_index = misfits.find_min_by(misfit => misfit) else panic("the map has places")
   epicenter = place_at(best_index)
   best = Source { epicenter, origin_ms: try_place(picks, epicenter).origin_ms }
-  greatest_width = picks.map(pick => pick.width).max() else 0
+  greatest_width = picks.map(pick => pick.width).max() else 1
   Fit { picks, best, greatest_width, misfits }
 }
 
