@@ -4,48 +4,64 @@
 None.
 
 ## Rules that must always hold
-1. The estimate is the best fit to my current picks: no other place on the map, at any origin
-   time, fits them better.
+1. The estimate is the best fit to my picks in use, by their grades: no other place on the map, at
+   any origin time, fits them better. With every pick good and in use, every answer is what it would
+   be if there were no grades.
 2. Nothing but my picks moves the estimate, and only the waveforms hint at the answer until I ask
-   for it.
-3. If my picks are too few, or fit a distant place about as well, the map says so loudly, and it
-   never hides a place that fits. It never says LOCATED while a station's S isn't after its P, or
-   while a place over 10 km away fits, allowing for how coarsely I marked my picks.
+   for it. Until then, the table tells me nothing about it that my own picks don't.
+3. If my picks in use are too few, or fit a distant place about as well, the map says so loudly, and
+   it never hides a place that fits. It never says LOCATED while a station's S isn't after its P and
+   both are in use, or while a place over 10 km away fits, allowing for how coarsely I marked my
+   picks and how I graded them.
 4. Zooming never moves a pick or the cursor. A pick lands exactly where the cursor is. Zooming or
    resizing after I mark it changes neither the estimate, the places that fit nor the banner.
 5. A sharp onset shows at every zoom, in the column where it happens, and no mark covers it.
 6. Every quake can be solved: each arrival is on its trace, at the time that the reveal gives.
 7. Widths only add doubt: a place that would fit without them still fits, and they never turn
    UNSURE into LOCATED.
+8. A pick that's aside counts for nothing: the estimate, the shading, the banner and the predictions
+   are just what they'd be if I had erased it. Bringing it back restores them.
 
 ## Other rules that a user would notice
+- A pick that's aside keeps its time, width, grade and line, and `x` and `g` still reach it. The
+  rules below about the fit, the banner and the advice are about the picks in use, except that the
+  advice for TOO FEW PICKS also says how many are aside. A station with none in use is hollow.
+- Marking a pick, even again, makes it good and in use. At a station with no picks, `g`, `a` and `A`
+  do nothing.
 - While a station's S pick is at or before its P pick, the banner is UNSURE: S MUST FOLLOW P, ahead
   of every other doubt, and the advice names the lowest-numbered such station. Those picks are
   accepted and fitted like any others.
 - Picks are too few if there are fewer than four, or they're from fewer than three stations. There
   are three unknowns (east, north and origin time), so three picks leave nothing to check a fit with.
+  A fair or poor pick counts as one.
 - There's no estimate until the second pick. One pick fits every place exactly, so the whole map
   lights up.
 - A pick's width is the time that a column covered when it was marked. Marking it again gives it
   the width of that moment, even at the same time.
-- A place fits if its sum of squared residuals is within six variances of the best (a 95% region).
-  For that, picks are taken to be good to the largest of 0.3 s, their scatter, and half the greatest
-  width among them.
-- A pick that's wider than 0.6 s is coarse. While far places fit and there's a coarse pick, the
-  advice gives the distance, and says to zoom in and mark the flagged picks again.
+- Each residual is divided by its pick's factor before it's squared, and the sum of those squares
+  gives the estimate, the scatter and the shading. A place fits if its sum is within six variances of
+  the best (a 95% region). For that, a good pick is taken to be good to the largest of 0.3 s, the
+  scatter, and half of each pick's width divided by its factor.
+- A pick that's wider than 0.6 s is coarse, whatever its grade. While far places fit and there's a
+  coarse pick, the advice gives the distance, and says to zoom in and mark the flagged picks again.
 - Picks that scatter by more than 0.6 s are reported as disagreeing, however wide they are. A fit
   whose plausible area touches the map's edge isn't called located either.
 - The cursor and the zoom are shared by all stations. Records are 80 s long, at 50 samples a
   second, and the quake begins 2 to 10 s in.
 - Each trace is scaled to its own largest swing, and zooming doesn't change that scale.
-- The figure beside a trace is its pick minus the predicted arrival, in seconds.
+- The figure beside a trace is its pick minus the predicted arrival, in seconds, whatever its grade
+  and even if it's aside. The table's residual is the same, but always to the hundredth.
 - Marks that share a column have one line, and their letters stand side by side. The
   cursor's line covers a predicted or true one, but not a pick's.
 - `x` measures "nearest" in columns, as the student sees it, and by time only in a tie. The
-  pick may be out of view.
+  pick may be out of view. `g` and `a` take the same pick.
+- `t`, Esc or `q` closes the table, and no key changes the exercise while it's open.
+- After the reveal, a pick in use is overrated if its error, either way, is more than 0.3 s times its
+  factor. That's judged to the millisecond, so an error that's shown as +0.30 may be flagged.
 - The distance in the advice below the map is rounded up to a whole kilometer.
 - Picks can still be changed after the reveal.
-- The next quake has the next number. `n` asks first if there are picks and the answer is hidden.
+- The next quake has the next number. `n` asks first if there are picks, even if all are aside, and
+  the answer is hidden.
 - Nothing is saved. `q` asks first just when `n` does. Then `y` quits, and Esc, `n` or `q` goes back
   with nothing changed. In any other dialog, `q` closes it. Ctrl-C always quits at once.
 - On a terminal that's too small, the exercise waits unchanged until there's room, and `q` quits
