@@ -1,13 +1,13 @@
 // How far a fit can be trusted. Like the fit, this follows from the picks alone.
 import ./earth { Place, map_km }
-import ./locate { Fit, Pick, squared_error }
+import ./locate { Fit, Pick, half_width, quarters_per_ms, squared_error }
 import ./record { sample_ms }
 
 pub const min_picks = 4
 pub const min_stations = 3
 pub const distant_km = 10
 
-// However well the picks agree, each is taken to be uncertain by this much.
+// However well the picks agree, a good one is taken to be uncertain by this much.
 const pick_error_ms = 300
 
 // Picks that scatter by more than this can't all be on their arrivals.
@@ -18,6 +18,8 @@ const unknowns = 3
 
 // Chi-squared for 95% confidence in two coordinates.
 const confidence_factor = 6
+
+const misfit_per_square_ms = quarters_per_ms * quarters_per_ms
 
 pub type Verdict = out_of_order | too_few | conflicting | ambiguous | at_edge | located
 
@@ -30,12 +32,14 @@ pub data Assessment {
 }
 
 // The variance that the best fit leaves unexplained, in square milliseconds.
-pub fn scatter(fit: Fit) -> Int { fit.least_misfit() / max(fit.picks.size - unknowns, 1) }
+pub fn scatter(fit: Fit) -> Int {
+  fit.least_misfit() / (misfit_per_square_ms * max(fit.picks.size - unknowns, 1))
+}
 
 // How much worse than the best a place may fit, and still be plausible.
 pub fn tolerance(fit: Fit) -> Int {
-  error_ms = max(pick_error_ms, fit.greatest_width * sample_ms / 2)
-  confidence_factor * max(scatter(fit), error_ms * error_ms)
+  error = max(quarters_per_ms * pick_error_ms, fit.greatest_half_width)
+  confidence_factor * max(misfit_per_square_ms * scatter(fit), error * error)
 }
 
 pub fn is_plausible(fit: Fit, place: Place) -> Bool {
@@ -44,7 +48,7 @@ pub fn is_plausible(fit: Fit, place: Place) -> Bool {
   fit.misfit(place) - fit.least_misfit() <= tolerance(fit)
 }
 
-// Whether the pick is so wide that it's less sure than any pick is taken to be.
+// Whether the pick is so wide that it's less sure than a good pick is taken to be.
 pub fn is_coarse(pick: Pick) -> Bool {
   claim result == (20 * pick.width > 600)
 
@@ -62,16 +66,14 @@ pub fn is_out_of_order(fit: Fit, station: Place) -> Bool {
 pub fn station_count(fit: Fit) -> Int { Set.of(fit.picks.map(pick => pick.station)).size }
 
 // The rules in NOTES.md, for claims to use. Their limits are written out, so that a slip in a
-// constant can't loosen them.
-spec fn variance(fit: Fit) -> Int { fit.least_misfit() / max(fit.picks.size - 3, 1) }
+// constant can't loosen them. A misfit is in sixteenths of a square millisecond.
+spec fn variance(fit: Fit) -> Int { fit.least_misfit() / (16 * max(fit.picks.size - 3, 1)) }
 
-// Half of the greatest width, in milliseconds.
-spec fn half_width(fit: Fit) -> Int { 10 * (fit.picks.map(pick => pick.width).max() else 0) }
+spec fn widest(fit: Fit) -> Int { fit.picks.map(pick => half_width(pick)).max() else 0 }
 
 pub spec fn fits(fit: Fit, place: Place) -> Bool {
   fit.misfit(place)
-    <= fit.least_misfit()
-      + 6 * max(max(variance(fit), 300 * 300), half_width(fit) * half_width(fit))
+    <= fit.least_misfit() + 6 * max(16 * max(variance(fit), 300 * 300), widest(fit) * widest(fit))
 }
 
 spec fn has_enough_picks(fit: Fit) -> Bool {
@@ -113,7 +115,7 @@ pub spec fn is_pinned_down(fit: Fit) -> Bool {
 // A place that would fit if the picks had no width still does. So widths can take LOCATED away,
 // but never grant it.
 pub proof fn widths_only_add_doubt(fit: Fit, place: Place) {
-  require fit.misfit(place) <= fit.least_misfit() + 6 * max(variance(fit), 300 * 300)
+  require fit.misfit(place) <= fit.least_misfit() + 6 * 16 * max(variance(fit), 300 * 300)
 
   claim fits(fit, place)
   claim if is_pinned_down(fit) {
@@ -140,17 +142,18 @@ pub fn assess(fit: Fit) -> Assessment uses nothing {
   claim every place: Place, origin_ms: Int {
     if result.verdict is :located and place.squared_distance(fit.best.epicenter) > 10 * 10 {
       squared_error(fit.picks, place, origin_ms)
-        > squared_error(fit.picks, fit.best.epicenter, fit.best.origin_ms) + 6 * 300 * 300
+        > squared_error(fit.picks, fit.best.epicenter, fit.best.origin_ms) + 6 * 16 * 300 * 300
     }
   }
 
-  // Nor while a distant place is as good as the estimate, to within half of any one pick's column.
+  // Nor while a distant place is as good as the estimate, to within half of any one pick's column,
+  // divided by its factor.
   claim every place: Place, origin_ms: Int {
     if result.verdict is :located and place.squared_distance(fit.best.epicenter) > 10 * 10 {
       every pick in fit.picks {
         squared_error(fit.picks, place, origin_ms)
           > squared_error(fit.picks, fit.best.epicenter, fit.best.origin_ms)
-            + 6 * (10 * pick.width) * (10 * pick.width)
+            + 6 * half_width(pick) * half_width(pick)
       }
     }
   }
@@ -210,7 +213,7 @@ pub fn assess(fit: Fit) -> Assessment uses nothing {
 
   // The tolerance allows for the widest pick, and so for each of them.
   prove every pick in fit.picks {
-    (10 * pick.width) * (10 * pick.width) <= half_width(fit) * half_width(fit)
+    half_width(pick) * half_width(pick) <= widest(fit) * widest(fit)
   }
 
   verdict: Verdict = if fit.picks.any(pick => is_out_of_order(fit, pick.station)) {

@@ -1,5 +1,7 @@
-import ./locate { Pick, Source }
+import ./earth { travel_ms }
+import ./locate { Grade, Pick, Source }
 import ./perfect
+import ./scene { Scene }
 
 const quake = Source { epicenter: Place { east: 90, north: 130 }, origin_ms: 5000 }
 
@@ -65,7 +67,46 @@ test "a pick is good to 0.3 s, or to half of the greatest width if that's more" 
   var picks = perfect.picks(quake, ring)
   picks[each(0, 7)].width = width
   picks[3].width = width.ceil_div(2)
-  expect tolerance(Fit(picks)) == 6 * error_ms * error_ms
+  expect tolerance(Fit(picks)) == 6 * 16 * error_ms * error_ms
+}
+
+test "each width is divided by its own pick's factor before the greatest is taken" {
+  (grade, other_width, error_ms) =
+    each((Grade.fair, 1, 650.0), (Grade.poor, 1, 325.0), (Grade.poor, 40, 400.0))
+
+  var picks = perfect.picks(quake, ring)
+  picks[0] = Pick { ..picks[0], width: 130, grade }
+  picks[3].width = other_width
+  expect F64(tolerance(Fit(picks))) == 6.0 * 16.0 * error_ms * error_ms
+}
+
+test "a poor pick still counts as one" {
+  picks = ring.map(station => Pick { ..perfect.pick(quake, station, :p), grade: :poor })
+  expect verdict_of(picks[..3]) == :too_few and verdict_of(picks) == :ambiguous
+}
+
+// The origin time and the sum of the squared residuals at a place, with no notion of a grade.
+fn ungraded(picks: [Pick], place: Place) -> (Int, Int) {
+  origins = picks.map(pick => 20 * pick.sample - travel_ms(place, pick.station, pick.phase))
+  mean = (2 * origins.sum() + origins.size).floor_div(2 * origins.size)
+  (mean, origins.sum(origin => (origin - mean) * (origin - mean)))
+}
+
+test "with every pick good, the answers are exactly those of a search without grades" (
+  scene: Scene,
+) {
+  picks = scene.picks().map(pick => Pick { ..pick, grade: :good })
+  widest_ms = picks.map(pick => 20 * pick.width).max() else return
+  places = List.filled_by(200 * 200, at => Place { east: at % 200, north: at / 200 })
+  sums = places.map(place => ungraded(picks, place).1)
+  best = sums.find_min_by(sum => sum) else panic("the map has places")
+  variance = sums[best] / max(picks.size - 3, 1)
+  limit = 6 * max(variance, max(300, widest_ms / 2).pow(2))
+
+  fit = Fit(picks)
+  expect fit.best == Source { epicenter: places[best], origin_ms: ungraded(picks, places[best]).0 }
+  expect scatter(fit) == variance and tolerance(fit) == 16 * limit
+  for at, place in places { expect fit.misfit(place) == 16 * sums[at] }
 }
 
 test "picks that scatter by over 0.6 s disagree, however wide they are" {

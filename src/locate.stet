@@ -4,8 +4,21 @@ import ./record { Sample, Scale, sample_ms }
 
 const place_count = map_km * map_km
 
+// `factor` is how many times as uncertain as a good pick it is.
+pub table Grade | factor: Int {
+  good          | 1
+  fair          | 2
+  poor          | 4
+}
+
+// A time that's divided by a factor is kept in quarters of a millisecond, so that nothing is
+// rounded. Its square, and so a misfit, is then in sixteenths of a square millisecond.
+pub const quarters_per_ms = 4
+
+fn Grade.discounted(self, ms: Int) -> Int { ms * (quarters_per_ms / @factor) }
+
 // `width` is what a column covered when the pick was marked. The search takes no notice of it.
-pub data Pick { station: Place, phase: Phase, sample: Sample, width: Scale }
+pub data Pick { station: Place, phase: Phase, sample: Sample, width: Scale, grade: Grade = :good }
 
 pub fn Pick.time_ms(self) -> Int { @sample * sample_ms }
 
@@ -25,12 +38,31 @@ pub fn Source.residual_ms(self, pick: Pick) -> Int {
   pick.time_ms() - @arrival_ms(pick.station, pick.phase)
 }
 
-// What "fits" means: the sum of the squared residuals, for a quake at this place and time.
+// What "fits" means: the sum of the squared residuals, for a quake at this place and time, with
+// each divided by its pick's factor first. It's in sixteenths of a square millisecond.
 pub spec fn squared_error(picks: [Pick], epicenter: Place, origin_ms: Int) -> Int {
   picks.sum(
-    pick => (implied_origin(pick, epicenter) - origin_ms)
+    pick => sixteenths(pick.grade) * (implied_origin(pick, epicenter) - origin_ms)
       * (implied_origin(pick, epicenter) - origin_ms)
   )
+}
+
+// One over the square of the factor. These are written out, so that a slip in Grade can't pass.
+spec fn sixteenths(grade: Grade) -> Int {
+  match grade {
+    :good => 16
+    :fair => 4
+    :poor => 1
+  }
+}
+
+// Half of the pick's width, divided by its factor, in quarters of a millisecond.
+pub spec fn half_width(pick: Pick) -> Int {
+  match pick.grade {
+    :good => 40 * pick.width
+    :fair => 20 * pick.width
+    :poor => 10 * pick.width
+  }
 }
 
 spec fn implied_origin(pick: Pick, epicenter: Place) -> Int {
@@ -42,11 +74,11 @@ pub type Fit {
   pub readonly picks: List<Pick>,
   // If several places tie, this is one of them.
   pub readonly best: Source,
-  // Of any pick, or 1 if there are none. It's kept, since judging each place on the map needs it.
-  pub readonly greatest_width: Scale,
+  // Of any pick, or 0 if there are none. It's kept, since judging each place on the map needs it.
+  pub readonly greatest_half_width: Int,
   misfits: List<Int>,
 }
-  claim @greatest_width == (@picks.map(pick => pick.width).max() else 1)
+  claim @greatest_half_width == (@picks.map(pick => half_width(pick)).max() else 0)
   claim @misfits.size == place_count
   // The best source has the least misfit of any place.
   claim @misfits[index_of(@best.epicenter)]
@@ -70,12 +102,11 @@ pub fn Fit.new(take picks: List<Pick>) -> Fit uses nothing {
   best_index = misfits.find_min_by(misfit => misfit) else panic("the map has places")
   epicenter = place_at(best_index)
   best = Source { epicenter, origin_ms: try_place(picks, epicenter).origin_ms }
-  greatest_width = picks.map(pick => pick.width).max() else 1
-  Fit { picks, best, greatest_width, misfits }
+  half_widths = picks.map(pick => pick.grade.discounted(pick.width * sample_ms / 2))
+  Fit { picks, best, greatest_half_width: half_widths.max() else 0, misfits }
 }
 
-// The sum of the squared residuals, in square milliseconds, at the origin time that suits this
-// place best.
+// The squared error at the origin time that suits this place best.
 pub fn Fit.misfit(self, place: Place) -> Int { @misfits[index_of(place)] }
 
 pub fn Fit.least_misfit(self) -> Int { @misfit(@best.epicenter) }
@@ -99,47 +130,49 @@ fn place_at(index: Int) -> Place { Place { east: index % map_km, north: index / 
 
 data Trial { origin_ms: Int, misfit: Int }
 
-// Each pick implies an origin time for a quake at `place`, and their mean fits them best. So the
-// search needn't try origin times one by one.
+// Each pick implies an origin time for a quake at `place`, and their weighted mean fits them best.
+// So the search needn't try origin times one by one.
 fn try_place(picks: [Pick], place: Place) -> Trial {
   claim result.misfit == squared_error(picks, place, result.origin_ms)
   claim every other_ms: Int { result.misfit <= squared_error(picks, place, other_ms) }
 
   if picks.is_empty() { return Trial { origin_ms: 0, misfit: 0 } }
 
-  var sum = 0, sum_of_squares = 0
+  var total = 0, sum = 0, sum_of_squares = 0
   for at, pick in picks {
+    invariant total >= at
     invariant every ms: Int {
-      squared_error(picks[..at], place, ms) == sum_of_squares - 2 * ms * sum + at * ms * ms
+      squared_error(picks[..at], place, ms) == sum_of_squares - 2 * ms * sum + total * ms * ms
     }
 
     implied_ms = pick.time_ms() - travel_ms(place, pick.station, pick.phase)
-    sum += implied_ms
-    sum_of_squares += implied_ms * implied_ms
+    weight = pick.grade.discounted(1) * pick.grade.discounted(1)
+    total += weight
+    sum += weight * implied_ms
+    sum_of_squares += weight * implied_ms * implied_ms
   }
 
-  count = picks.size
-  origin_ms = (2 * sum + count).floor_div(2 * count)  // The mean, to the nearest millisecond.
-  prove every ms: Int { parabola(count, sum, origin_ms) <= parabola(count, sum, ms) } by {
-    mean_is_least(count, sum, origin_ms, ms)
+  origin_ms = (2 * sum + total).floor_div(2 * total)  // The mean, to the nearest millisecond.
+  prove every ms: Int { parabola(total, sum, origin_ms) <= parabola(total, sum, ms) } by {
+    mean_is_least(total, sum, origin_ms, ms)
   }
 
-  Trial { origin_ms, misfit: sum_of_squares - 2 * origin_ms * sum + count * origin_ms * origin_ms }
+  Trial { origin_ms, misfit: sum_of_squares - 2 * origin_ms * sum + total * origin_ms * origin_ms }
 }
 
 // The part of the squared error that depends on the origin time.
-spec fn parabola(count: Int, sum: Int, ms: Int) -> Int { count * ms * ms - 2 * ms * sum }
+spec fn parabola(total: Int, sum: Int, ms: Int) -> Int { total * ms * ms - 2 * ms * sum }
 
-proof fn mean_is_least(count: Int, sum: Int, mean: Int, other: Int) {
-  require count > 0 and -count <= 2 * (count * mean - sum) <= count
+proof fn mean_is_least(total: Int, sum: Int, mean: Int, other: Int) {
+  require total > 0 and -total <= 2 * (total * mean - sum) <= total
 
-  claim parabola(count, sum, mean) <= parabola(count, sum, other)
+  claim parabola(total, sum, mean) <= parabola(total, sum, other)
 
   spec step = other - mean
-  spec slope = count * step + 2 * (count * mean - sum)
+  spec slope = total * step + 2 * (total * mean - sum)
 
   // What another origin time adds to the error is a product.
-  prove parabola(count, sum, other) - parabola(count, sum, mean) == step * slope
+  prove parabola(total, sum, other) - parabola(total, sum, mean) == step * slope
 
   // The two factors never differ in sign, so their product isn't negative.
   prove if step > 0 { slope >= 0 }

@@ -14,11 +14,13 @@ const stations = [
 fn root_misfit(picks: [Pick], east: Int, north: Int) -> F64 {
   origins = picks.map(pick => {
     across = F64(east - pick.station.east).hypot(F64(north - pick.station.north))
-    F64(pick.sample) / 50.0 - across.hypot(10.0) / if pick.phase is :p { 6.0 } else { 3.5 }
+    travel = across.hypot(10.0) / if pick.phase is :p { 6.0 } else { 3.5 }
+    (F64(pick.sample) / 50.0 - travel, [1.0, 2.0, 4.0][Int(pick.grade)])
   })
 
-  mean = origins.sum() / F64(origins.size)
-  origins.sum(origin => (origin - mean).powi(2)).sqrt()
+  mean = origins.sum(((origin, factor)) => origin / factor.powi(2))
+    / origins.sum(((_, factor)) => 1.0 / factor.powi(2))
+  origins.sum(((origin, factor)) => ((origin - mean) / factor).powi(2)).sqrt()
 }
 
 test "good picks find the epicenter and the origin time" {
@@ -64,4 +66,22 @@ test "no place fits better in a plain model" (picks: FewPicks) {
   for north in 0..200 by 3 {
     for east in 0..200 by 3 { expect least <= root_misfit(picks, east, north) + 0.01 }
   }
+}
+
+test "the worse a late pick's grade, the less it drags the estimate" {
+  var picks = perfect.picks(quake, stations)
+  picks[3].sample += 150
+  residuals = Grade.all.map(grade => {
+    picks[3].grade = grade
+    Fit(picks).best.residual_ms(picks[3])
+  })
+
+  expect 0 < residuals[0] < residuals[1] < residuals[2] <= 3020
+}
+
+test "picks that all have one grade give the same estimate, whichever it is" (picks: FewPicks) {
+  fits = Grade.all.map(grade => Fit(picks.map(pick => Pick { ..pick, grade })))
+  expect fits.all(fit => fit.best == fits[0].best)
+  expect fits[0].misfits == fits[1].misfits.map(misfit => 4 * misfit)
+  expect fits[0].misfits == fits[2].misfits.map(misfit => 16 * misfit)
 }

@@ -79,8 +79,10 @@ fn expect_true_advice(shot: Shot) {
       expect said == "Places up to {reach_of(fit)} km from ? fit about as well as it does."
     }
     "UNSURE: PICKS DISAGREE" => {
-      squares = fit.picks.sum(pick => fit.best.residual_ms(pick).pow(2))
-      scatter_ms = (F64(squares) / F64(fit.picks.size - 3)).sqrt()
+      squares = fit.picks.sum(
+        pick => (F64(fit.best.residual_ms(pick)) / [1.0, 2.0, 4.0][Int(pick.grade)]).powi(2)
+      )
+      scatter_ms = (squares / F64(fit.picks.size - 3)).sqrt()
       expect (F64(ms_of(words_after(said, "scatter by")[0])) - scatter_ms).abs() <= 5.0
     }
     "UNSURE: TOO FEW PICKS" if not fit.picks.is_empty() => {

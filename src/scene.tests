@@ -6,7 +6,7 @@ import ./app
 import ./app { App }
 import ./earth { Phase }
 import ./layout { Layout }
-import ./locate { Pick }
+import ./locate { Grade, Pick }
 import ./network { StationIndex }
 import ./perfect
 import ./quake { Quake, QuakeNumber }
@@ -29,6 +29,8 @@ pub data Scene {
   attempts: [Attempt; 10] = [:exact; 10],
   // In the same order. With none, all were marked at the closest zoom.
   widths: [Width; 10]? = none,
+  // In the same order. With none, all are good.
+  grades: [Grade; 10]? = none,
   selected: StationIndex = 0,
   // The cursor is put near one of the selected station's arrivals, so that marks are in view.
   cursor: (Phase, i8) = (:p, 0),
@@ -44,7 +46,9 @@ pub fn Scene.picks(self) -> List<Pick> {
   quake = Quake(@number)
   var picks = List<Pick>()
   for at, exact in perfect.picks(quake.source, quake.stations) {
-    pick = if @widths is some(widths) { Pick { ..exact, width: widths[at] } } else { exact }
+    var pick = exact
+    if @widths is some(widths) { pick.width = widths[at] }
+    if @grades is some(grades) { pick.grade = grades[at] }
     match @attempts[at] {
       :exact => picks.push(pick)
       :skipped => {}

@@ -328,12 +328,12 @@ fn Player.look(edit self, sight: Sight) -> Int {
 
 // A plain model of which places fit, in seconds and floats.
 fn expect_places_that_fit(fit: Fit, widths_ms: [Int]) {
-  scatter = (F64(fit.least_misfit()) / F64(max(fit.picks.size - 3, 1))).sqrt() / 1000.0
+  scatter = (F64(fit.least_misfit()) / 16.0 / F64(max(fit.picks.size - 3, 1))).sqrt() / 1000.0
   error = max(max(0.3, scatter), F64(widths_ms.max() else 0) / 2000.0)
   for north in 0..200 {
     for east in 0..200 {
       place = Place { east, north }
-      beyond = F64(fit.misfit(place) - fit.least_misfit()) / 1e6 - 6.0 * error * error
+      beyond = F64(fit.misfit(place) - fit.least_misfit()) / 16e6 - 6.0 * error * error
       if beyond.abs() > 1e-5 { expect doubt.is_plausible(fit, place) == (beyond < 0.0) }
     }
   }
