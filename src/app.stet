@@ -18,6 +18,7 @@ pub type Action =
   | zoom(Zoom)
   | mark(Phase)
   | erase
+  | step_grade
   | toggle_answer
   | next_quake
 
@@ -89,8 +90,8 @@ pub fn App.has_unfinished_work(self) -> Bool { not @fit.picks.is_empty() and not
 
 // `columns` is the width of the traces on the screen.
 pub fn App.apply(edit self, action: Action, columns: Columns) {
-  // Only picking, erasing and leaving the quake change a pick or the estimate.
-  claim if action is not :mark(_) | :erase | :next_quake { identical(@fit, old @fit) }
+  // Only picking, erasing, grading and leaving the quake change a pick or the estimate.
+  claim if action is not :mark(_) | :erase | :step_grade | :next_quake { identical(@fit, old @fit) }
 
   // The cursor goes only where the student sends it, so nothing can nudge it toward an arrival.
   claim @timeline.cursor == match action {
@@ -108,14 +109,15 @@ pub fn App.apply(edit self, action: Action, columns: Columns) {
     else => @selected == old @selected
   }
 
-  // A pick lands on the cursor, is as wide as a column is just then, and replaces only that
-  // station's pick of that phase.
+  // A pick lands on the cursor, is as wide as a column is just then, is good, and replaces only
+  // that station's pick of that phase.
   claim if action is :mark(phase) {
     every pick: Pick {
       @fit.picks.has(pick)
         == if pick.station == @stations()[@selected] and pick.phase == phase {
           pick.sample == old @timeline.cursor
             and pick.width == (old @timeline).window(columns).scale
+            and pick.grade == :good
         } else {
           (old @fit.picks).has(pick)
         }
@@ -148,6 +150,20 @@ pub fn App.apply(edit self, action: Action, columns: Columns) {
     }
   }
 
+  // Grading takes the pick that erasing would, and changes nothing but its grade.
+  spec target = (old self).nearest_pick(columns)
+  claim if action is :erase {
+    every pick in old @fit.picks { @fit.picks.has(pick) == (pick != target) }
+  }
+
+  claim if action is :step_grade {
+    @fit.picks == (old @fit.picks).map(pick => if pick == target {
+      Pick { ..pick, grade: pick.grade.next() }
+    } else {
+      pick
+    })
+  }
+
   // The quake stays the same until the next is asked for, and that one starts afresh.
   claim if action is :next_quake {
     @fit.picks.is_empty() and not @is_revealed
@@ -167,6 +183,7 @@ pub fn App.apply(edit self, action: Action, columns: Columns) {
     :zoom(zoom) => @timeline.zoom(zoom, columns)
     :mark(phase) => @mark(phase, columns)
     :erase => @erase_nearest(columns)
+    :step_grade => @step_nearest_grade(columns)
     :toggle_answer => @is_revealed = not @is_revealed
     :next_quake => self = App(quake.after(@number))
   }
@@ -204,6 +221,12 @@ fn App.mark(edit self, phase: Phase, columns: Columns) {
 fn App.erase_nearest(edit self, columns: Columns) {
   nearest = @nearest_pick(columns) else return
   @fit = Fit(@fit.picks.filter(pick => pick != nearest))
+}
+
+fn App.step_nearest_grade(edit self, columns: Columns) {
+  nearest = @nearest_pick(columns) else return
+  graded = Pick { ..nearest, grade: nearest.grade.next() }
+  @fit = Fit(@fit.picks.map(pick => if pick == nearest { graded } else { pick }))
 }
 
 // Of the selected station's picks. The student goes by columns, so time only settles a tie.

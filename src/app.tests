@@ -1,3 +1,5 @@
+import ./locate { Grade }
+
 type Actions = List<Action> where it.size <= 12
 
 const columns = 40
@@ -54,7 +56,7 @@ test "the fit has just the picks that a plain model has" (actions: Actions) {
     }
 
     if action is :next_quake { model.clear() }
-    if action is :erase {
+    if action is :erase | :step_grade {
       here = model.entry_list().filter(entry => entry.key.0 == station)
       nearest = here.min_by(
         entry => (
@@ -63,7 +65,15 @@ test "the fit has just the picks that a plain model has" (actions: Actions) {
           Int(entry.key.1),
         )
       )
-      if nearest is some(entry) { _ = model.swap_remove(entry.key) }
+      if nearest is some(entry) {
+        if action is :erase { _ = model.swap_remove(entry.key) }
+        if action is :step_grade {
+          model[entry.key] = Pick {
+            ..entry.value,
+            grade: Grade.all[(Int(entry.value.grade) + 1) % 3],
+          }
+        }
+      }
     }
 
     expect app.fit.picks.size == model.size

@@ -8,14 +8,16 @@ const lines = [
   "",
   "↑ ↓  1 to 5      switch station         p s  mark P or S at the cursor",
   "← →              slide the cursor       x    erase the nearest pick",
-  "H L  Shift ← →   slide it faster        r    reveal or hide the answer",
-  "+ -              zoom in or out         n    go on to the next quake",
-  "0                see the whole record   q    quit",
+  "H L  Shift ← →   slide it faster        g    grade it good, fair or poor",
+  "+ -              zoom in or out         r    reveal or hide the answer",
+  "0                see the whole record   n    go on to the next quake",
+  "q                quit",
   "",
   "Traces   P S     your picks",
   "         p s     arrivals that the estimate predicts",
   "         P+0.12  this pick is 0.12 s later than predicted",
   "         ~P      it was marked too far zoomed out: zoom in and redo it",
+  "         ● ◐ ○   it's good, fair (twice as uncertain) or poor (4 times)",
   "Map      █       places that fit about as well as the best",
   "         + ?     the best fit, which is a ? while it's in doubt",
   "         ▲ △     stations with and without picks",

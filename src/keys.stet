@@ -29,5 +29,6 @@ pub const bindings = [
   Binding { keys: [:char('p'), :char('P')], action: :mark(:p) },
   Binding { keys: [:char('s'), :char('S')], action: :mark(:s) },
   Binding { keys: [:char('x'), :backspace, :delete], action: :erase },
+  Binding { keys: [:char('g')], action: :step_grade },
   Binding { keys: [:char('r')], action: :toggle_answer },
 ]

@@ -85,7 +85,8 @@ fn flag(app: App, station: StationIndex, phase: Phase) -> Run {
   }
 }
 
-// How late the pick is against the prediction, which shows at a glance which pick is off.
+// How late the pick is against the prediction, which shows at a glance which pick is off. Its
+// grade follows, in the gutter's last column.
 fn residual(app: App, station: StationIndex, phase: Phase) -> Run {
   pick = app.pick(station, phase) else return Run { text: "{phase.letter} ·", style: theme.faint }
   value = if app.fit.estimate() is some(estimate) {
@@ -94,7 +95,10 @@ fn residual(app: App, station: StationIndex, phase: Phase) -> Run {
     " set"
   }
 
-  Run { text: "{phase.letter}{value}", style: theme.ink(theme.phase_color(phase)) }
+  Run {
+    text: "{phase.letter}{value.pad_end(5)}{theme.grade_glyph(pick.grade)}",
+    style: theme.ink(theme.phase_color(phase)),
+  }
 }
 
 // The selected station's times in figures. It's also the key to the marks' letters. With the true

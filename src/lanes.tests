@@ -82,9 +82,9 @@ fn gutter_of(shot: Shot, station: StationIndex, phase: Phase) -> List<Cell> {
   copy shot.cells[shot.row_of(" Sta {station + 1} ") + 1 + Int(phase)][..8]
 }
 
-// The figure in the gutter, after any flag and the phase's letter.
+// The figure in the gutter, after any flag and the phase's letter, and before the grade.
 fn figure_beside(shot: Shot, station: StationIndex, phase: Phase) -> Text {
-  gutter = text_of(gutter_of(shot, station, phase)[1..])
+  gutter = text_of(gutter_of(shot, station, phase)[1..7])
   (gutter.trim().strip_prefix(phase.letter) else panic("{gutter} is for another phase")).trim()
 }
 
@@ -131,6 +131,16 @@ test "just the picks that are wider than 0.6 s are flagged, at every station" (s
 test "a pick of exactly 0.6 s isn't flagged, and a wider one is, even if it's the only one" {
   scene = Scene { widths: [31, 30, 30, 31, 1, 106, 29, 32, 30, 31] }
   expect_flags(scene.shoot_with(scene.picks()[..each(1, 10)]))
+}
+
+test "each pick has its grade beside it, at every station" (scene: Scene) {
+  shot = scene.shoot_with(scene.picks().first_items(each(1, 10)))
+  for station in 0..5 {
+    for phase in Phase.all {
+      wanted = shot.pick(station, phase).map(pick => ['●', '◐', '○'][Int(pick.grade)]) else ' '
+      expect gutter_of(shot, station, phase)[7].char == wanted
+    }
+  }
 }
 
 test "a pick that's a second late is plus most of that, and an early one is minus" {

@@ -11,6 +11,12 @@ pub table Grade | factor: Int {
   poor          | 4
 }
 
+pub table Grade.next(self) -> Grade {
+  :good => :fair
+  :fair => :poor
+  :poor => :good
+}
+
 // A time that's divided by a factor is kept in quarters of a millisecond, so that nothing is
 // rounded. Its square, and so a misfit, is then in sixteenths of a square millisecond.
 pub const quarters_per_ms = 4

@@ -2,6 +2,7 @@
 // Nothing is told by color alone.
 import extra/tui { Color, Frame, Style }
 import ./earth { Phase }
+import ./locate { Grade }
 
 pub const paper: Color = :numbered(233)
 
@@ -21,6 +22,12 @@ pub const plain = ink(:numbered(252))
 pub const muted = ink(:numbered(245))
 pub const faint = ink(:numbered(239))
 pub const bright = Style { ..ink(:numbered(231)), bold: true }
+
+pub table grade_glyph(grade: Grade) -> Str {
+  :good => "●"
+  :fair => "◐"
+  :poor => "○"
+}
 
 pub table phase_color(phase: Phase) -> Color {
   :p => :numbered(81)

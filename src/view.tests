@@ -72,6 +72,7 @@ test "every key in the README does what it says there" {
     ("p P", Action.mark(:p)),
     ("s S", Action.mark(:s)),
     ("x \x7f \x1b[3~", Action.erase),
+    ("g", Action.step_grade),
     ("r", Action.toggle_answer),
   )
 
@@ -298,7 +299,7 @@ test "zooming in or resizing afterward makes coarse picks no better" {
 test "a pick that's marked again takes the width of that moment" {
   var player = Player(App(8))
   _ = player.press(closest_zoom)
-  _ = player.mark_times([(3016, 4514), (2220, 3150), (1578, 2050), (1680, 2224), (2676, 3930)])
+  _ = player.mark_times(the_ten)
   player.screen.app.apply(:move_to(3016 / 2), 40)
   for (typed, column, banner, distance, flags) in [
     ("1", "0.02", "LOCATED", "within 4 km", 0),
@@ -398,6 +399,57 @@ test "the advice names the lowest-numbered station whose S isn't after its P" {
   expect player.press("5x").text().contains("UNSURE: TOO FEW PICKS")
 }
 
+// Quake 8's arrivals.
+const the_ten = [(3016, 4514), (2220, 3150), (1578, 2050), (1680, 2224), (2676, 3930)]
+
+// Marks these at the closest zoom, which leaves the cursor on the last of them.
+fn Player.with_times(times: [(Int, Int)], number: QuakeNumber = 8) -> Player {
+  var player = Player(App(number))
+  _ = player.press(closest_zoom)
+  _ = player.mark_times(times)
+  player
+}
+
+// Station 5's S is 3 s late.
+fn Player.with_late_s() -> Player { Player.with_times(the_ten[..4] + [(2676, 4230)]) }
+
+// Types some keys, and expects each of these on the screen.
+fn Player.sees(edit self, typed: Str, wanted: [Str]) {
+  screen = @press(typed).text()
+  for text in wanted { expect screen.contains(text) }
+}
+
+test "grading a bad pick down lets the others show its error, and g comes round to good" {
+  var player = Player.with_late_s()
+  first = player.press("").runs()
+  player.sees("", ["UNSURE: PICKS DISAGREE", "51 km E, 145 km N", "origin 7.97", "S+1.63●"])
+  player.sees("g", ["LOCATED", "within 8 km", "52 km E, 140 km N", "origin 8.64", "S+2.39◐"])
+  player.sees("g", ["LOCATED", "within 5 km", "53 km E, 137 km N", "origin 9.08", "S+2.84○"])
+  expect player.press("g").runs() == first
+}
+
+test "a coarse pick that's graded down needn't widen the doubt, and keeps its flag" {
+  var player = Player.with_times(the_ten)
+  player.screen.app.apply(:move_to(3016 / 2), 40)
+  same = ["2.00 s a column", "53 km E, 136 km N"]
+  player.sees("10p", same + ["UNSURE: FAR PLACES FIT TOO", "up to 13 km", "~P+0.00●"])
+  player.sees("g", same + ["LOCATED", "within 7 km", "~P+0.00◐"])
+  player.sees("g", same + ["LOCATED", "within 4 km", "~P+0.00○"])
+}
+
+test "picks that are all poor give the same place, with more doubt" {
+  var player = Player.with_times(the_ten)
+  for station, (p, s) in the_ten {
+    for time in [p, s] {
+      player.screen.app.apply(:move_to(time / 2), 40)
+      _ = player.press("{station + 1}gg")
+    }
+  }
+
+  expect player.press("").text().count("○") == 10
+  player.sees("", ["UNSURE: FAR PLACES FIT TOO", "up to 15 km", "53 km E, 136 km N"])
+}
+
 test "r reveals the true location and arrival times, and hides them again" {
   var player = Player(App(8))
   for station in 0..5 { _ = player.pick(station, :p, late: 5 * station) }
@@ -493,6 +545,7 @@ test "the help fits the smallest terminal, and takes the keys until it's closed"
   screen = screen_after("?")
   expect screen.contains("Each trace jumps twice") and screen.contains("once it's revealed")
   expect screen.contains("~P      it was marked too far zoomed out")
+  expect screen.contains("g    grade it") and screen.contains("● ◐ ○   it's good, fair")
   expect not screen.contains("…")
   expect screen_after("?lpr" + each(escape, "?", "q", "\r")) == screen_after("")
 }
