@@ -19,6 +19,8 @@ pub type Action =
   | mark(Phase)
   | erase
   | step_grade
+  | toggle_aside
+  | toggle_station
   | toggle_answer
   | next_quake
 
@@ -26,20 +28,27 @@ pub type App {
   pub readonly number: QuakeNumber,
   pub readonly selected: StationIndex = 0,
   pub readonly timeline: Timeline = Timeline(),
-  // The picks are kept only in here, so the fit can't fall behind them.
+  // All of them, in use or aside. The fit has just those that are in use.
+  pub readonly picks: List<Pick> = [],
   pub readonly fit: Fit,
   pub readonly is_revealed: Bool = false,
   quake: Quake,
 }
-  // The fit is what a search that's given nothing but the current picks finds.
-  claim identical(@fit, Fit(@fit.picks))
+  // The fit is what a search that's given nothing but the picks in use finds.
+  claim identical(@fit, Fit(in_use(@picks)))
   // No arrival is picked twice, which would give it twice the weight and count as two picks.
   claim every place: Place, phase: Phase {
-    @fit.picks.count(pick => pick.station == place and pick.phase == phase) <= 1
+    @picks.count(pick => pick.station == place and pick.phase == phase) <= 1
   }
 
+fn in_use(picks: [Pick]) -> List<Pick> {
+  claim result == picks.filter(pick => not pick.is_aside)
+
+  picks.filter(pick => not pick.is_aside)
+}
+
 pub fn App.new(number: QuakeNumber) -> App {
-  claim result.fit.picks.is_empty() and not result.is_revealed and result.timeline.cursor == 0
+  claim result.picks.is_empty() and not result.is_revealed and result.timeline.cursor == 0
 
   App { number, fit: Fit([]), quake: Quake(number) }
 }
@@ -68,15 +77,20 @@ pub fn App.true_ms(self, station: StationIndex, phase: Phase) -> Int? {
 pub fn App.pick(self, station: StationIndex, phase: Phase) -> Pick? {
   claim every pick: Pick {
     (result == pick)
-      == (@fit.picks.has(pick) and pick.station == @stations()[station] and pick.phase == phase)
+      == (@picks.has(pick) and pick.station == @stations()[station] and pick.phase == phase)
   }
 
   place = @quake.stations[station]
-  @fit.picks.first_where(pick => pick.is_for(place, phase))
+  @picks.first_where(pick => pick.is_for(place, phase))
+}
+
+// Whether any of the station's picks is in use.
+pub fn App.is_in_use(self, station: StationIndex) -> Bool {
+  @picks.any(pick => pick.station == @quake.stations[station] and not pick.is_aside)
 }
 
 pub fn App.predicted_ms(self, station: StationIndex, phase: Phase) -> Int? {
-  // From the second pick on, every station has the arrivals of the best fit.
+  // From the second pick in use on, every station has the arrivals of the best fit.
   claim (result is not none) == (@fit.picks.size >= 2)
   claim if result is some(ms) {
     ms == @fit.best.origin_ms + travel_ms(@fit.best.epicenter, @stations()[station], phase)
@@ -86,12 +100,19 @@ pub fn App.predicted_ms(self, station: StationIndex, phase: Phase) -> Int? {
   estimate.arrival_ms(@quake.stations[station], phase)
 }
 
-pub fn App.has_unfinished_work(self) -> Bool { not @fit.picks.is_empty() and not @is_revealed }
+pub fn App.has_unfinished_work(self) -> Bool { not @picks.is_empty() and not @is_revealed }
 
 // `columns` is the width of the traces on the screen.
 pub fn App.apply(edit self, action: Action, columns: Columns) {
-  // Only picking, erasing, grading and leaving the quake change a pick or the estimate.
-  claim if action is not :mark(_) | :erase | :step_grade | :next_quake { identical(@fit, old @fit) }
+  // Only an action on the picks, or leaving the quake, changes a pick or the estimate.
+  claim if action is not :mark(_)
+      | :erase
+      | :step_grade
+      | :toggle_aside
+      | :toggle_station
+      | :next_quake {
+    @picks == old @picks and identical(@fit, old @fit)
+  }
 
   // The cursor goes only where the student sends it, so nothing can nudge it toward an arrival.
   claim @timeline.cursor == match action {
@@ -109,41 +130,42 @@ pub fn App.apply(edit self, action: Action, columns: Columns) {
     else => @selected == old @selected
   }
 
-  // A pick lands on the cursor, is as wide as a column is just then, is good, and replaces only
-  // that station's pick of that phase.
+  // A pick lands on the cursor, is as wide as a column is just then, is good and in use, and
+  // replaces only that station's pick of that phase.
   claim if action is :mark(phase) {
     every pick: Pick {
-      @fit.picks.has(pick)
+      @picks.has(pick)
         == if pick.station == @stations()[@selected] and pick.phase == phase {
           pick.sample == old @timeline.cursor
             and pick.width == (old @timeline).window(columns).scale
             and pick.grade == :good
+            and not pick.is_aside
         } else {
-          (old @fit.picks).has(pick)
+          (old @picks).has(pick)
         }
     }
   }
 
   // Erasing adds no pick. It loses at most one, which is the selected station's.
   claim if action is :erase {
-    every pick in @fit.picks { (old @fit.picks).has(pick) }
+    every pick in @picks { (old @picks).has(pick) }
   }
 
   claim if action is :erase {
-    every lost in old @fit.picks {
-      if not @fit.picks.has(lost) {
+    every lost in old @picks {
+      if not @picks.has(lost) {
         lost.station == @stations()[@selected]
-          and every other in old @fit.picks { other == lost or @fit.picks.has(other) }
+          and every other in old @picks { other == lost or @picks.has(other) }
       }
     }
   }
 
   // If the station has a pick, one does go, and none that stays is fewer columns from the cursor.
   claim if action is :erase {
-    every kept in @fit.picks {
+    every kept in @picks {
       if kept.station == @stations()[@selected] {
-        any lost in old @fit.picks {
-          not @fit.picks.has(lost)
+        any lost in old @picks {
+          not @picks.has(lost)
             and columns_away(lost, @timeline, columns) <= columns_away(kept, @timeline, columns)
         }
       }
@@ -153,12 +175,34 @@ pub fn App.apply(edit self, action: Action, columns: Columns) {
   // Grading takes the pick that erasing would, and changes nothing but its grade.
   spec target = (old self).nearest_pick(columns)
   claim if action is :erase {
-    every pick in old @fit.picks { @fit.picks.has(pick) == (pick != target) }
+    every pick in old @picks { @picks.has(pick) == (pick != target) }
   }
 
   claim if action is :step_grade {
-    @fit.picks == (old @fit.picks).map(pick => if pick == target {
+    @picks == (old @picks).map(pick => if pick == target {
       Pick { ..pick, grade: pick.grade.next() }
+    } else {
+      pick
+    })
+  }
+
+  // So does setting aside, which changes nothing but whether it's aside.
+  claim if action is :toggle_aside {
+    @picks == (old @picks).map(pick => if pick == target {
+      Pick { ..pick, is_aside: not pick.is_aside }
+    } else {
+      pick
+    })
+  }
+
+  // All of the selected station's picks go aside, or come back if none of them was in use.
+  spec here = (old self).stations()[old @selected]
+  claim if action is :toggle_station {
+    @picks == (old @picks).map(pick => if pick.station == here {
+      Pick {
+        ..pick,
+        is_aside: (old @picks).any(other => other.station == here and not other.is_aside),
+      }
     } else {
       pick
     })
@@ -166,7 +210,7 @@ pub fn App.apply(edit self, action: Action, columns: Columns) {
 
   // The quake stays the same until the next is asked for, and that one starts afresh.
   claim if action is :next_quake {
-    @fit.picks.is_empty() and not @is_revealed
+    @picks.is_empty() and not @is_revealed
   } else {
     identical(@quake, old @quake)
   }
@@ -184,6 +228,8 @@ pub fn App.apply(edit self, action: Action, columns: Columns) {
     :mark(phase) => @mark(phase, columns)
     :erase => @erase_nearest(columns)
     :step_grade => @step_nearest_grade(columns)
+    :toggle_aside => @toggle_nearest_aside(columns)
+    :toggle_station => @toggle_station()
     :toggle_answer => @is_revealed = not @is_revealed
     :next_quake => self = App(quake.after(@number))
   }
@@ -214,28 +260,48 @@ spec fn columns_away(pick: Pick, timeline: Timeline, columns: Columns) -> Int {
 fn App.mark(edit self, phase: Phase, columns: Columns) {
   station = @quake.stations[@selected]
   width = @timeline.window(columns).scale
-  others = @fit.picks.filter(pick => not pick.is_for(station, phase))
-  @fit = Fit(others + [Pick { station, phase, sample: @timeline.cursor, width }])
+  others = @picks.filter(pick => not pick.is_for(station, phase))
+  @set_picks(others + [Pick { station, phase, sample: @timeline.cursor, width }])
 }
 
 fn App.erase_nearest(edit self, columns: Columns) {
   nearest = @nearest_pick(columns) else return
-  @fit = Fit(@fit.picks.filter(pick => pick != nearest))
+  @set_picks(@picks.filter(pick => pick != nearest))
 }
 
 fn App.step_nearest_grade(edit self, columns: Columns) {
   nearest = @nearest_pick(columns) else return
   graded = Pick { ..nearest, grade: nearest.grade.next() }
-  @fit = Fit(@fit.picks.map(pick => if pick == nearest { graded } else { pick }))
+  @set_picks(@picks.map(pick => if pick == nearest { graded } else { pick }))
+}
+
+fn App.toggle_nearest_aside(edit self, columns: Columns) {
+  nearest = @nearest_pick(columns) else return
+  toggled = Pick { ..nearest, is_aside: not nearest.is_aside }
+  @set_picks(@picks.map(pick => if pick == nearest { toggled } else { pick }))
+}
+
+fn App.toggle_station(edit self) {
+  (station, is_aside) = (@quake.stations[@selected], @is_in_use(@selected))
+  @set_picks(@picks.map(pick => if pick.station == station {
+    Pick { ..pick, is_aside }
+  } else {
+    pick
+  }))
+}
+
+fn App.set_picks(edit self, take picks: List<Pick>) {
+  @fit = Fit(in_use(picks))
+  @picks = picks
 }
 
 // Of the selected station's picks. The student goes by columns, so time only settles a tie.
 fn App.nearest_pick(self, columns: Columns) -> Pick? {
   claim if result is some(nearest) {
-    @fit.picks.has(nearest) and nearest.station == @stations()[@selected]
+    @picks.has(nearest) and nearest.station == @stations()[@selected]
   }
 
-  claim every pick in @fit.picks {
+  claim every pick in @picks {
     if pick.station == @stations()[@selected] {
       result is some(nearest)
         and columns_away(nearest, @timeline, columns) <= columns_away(pick, @timeline, columns)
@@ -243,7 +309,7 @@ fn App.nearest_pick(self, columns: Columns) -> Pick? {
   }
 
   (window, cursor) = (@timeline.window(columns), @timeline.cursor)
-  here = @fit.picks.filter(pick => pick.station == @quake.stations[@selected])
+  here = @picks.filter(pick => pick.station == @quake.stations[@selected])
   here.min_by(
     pick => (
       window.columns_between(pick.sample, cursor),

@@ -1,4 +1,5 @@
 import ./locate { Grade }
+import ./scene { Scene }
 
 type Actions = List<Action> where it.size <= 12
 
@@ -40,8 +41,16 @@ test "of two picks in one column, erasing takes the one that's nearer in time" {
   expect app.fit.picks.map(pick => pick.phase) == [kept]
 }
 
-test "the fit has just the picks that a plain model has" (actions: Actions) {
-  var app = App(1), model = Map<(Int, Phase), Pick>()
+test "the picks are a plain model's, and the fit has just those in use" (
+  scene: Scene,
+  actions: Actions,
+) {
+  var app = with_picks(App(scene.number), scene.picks().first_items(each(0, 10)))
+  var model = Map<(Int, Phase), Pick>()
+  for pick in app.picks {
+    model[(app.stations().find(pick.station) else panic("it's at a station"), pick.phase)] = pick
+  }
+
   for action in actions {
     (station, cursor) = (app.selected, app.timeline.cursor)
     scale = app.timeline.window(columns).scale
@@ -56,8 +65,13 @@ test "the fit has just the picks that a plain model has" (actions: Actions) {
     }
 
     if action is :next_quake { model.clear() }
-    if action is :erase | :step_grade {
-      here = model.entry_list().filter(entry => entry.key.0 == station)
+    here = model.entry_list().filter(entry => entry.key.0 == station)
+    if action is :toggle_station {
+      is_aside = not here.all(entry => entry.value.is_aside)
+      for entry in here { model[entry.key] = Pick { ..entry.value, is_aside } }
+    }
+
+    if action is :erase | :step_grade | :toggle_aside {
       nearest = here.min_by(
         entry => (
           (entry.value.sample / scale - cursor / scale).abs(),
@@ -67,6 +81,10 @@ test "the fit has just the picks that a plain model has" (actions: Actions) {
       )
       if nearest is some(entry) {
         if action is :erase { _ = model.swap_remove(entry.key) }
+        if action is :toggle_aside {
+          model[entry.key] = Pick { ..entry.value, is_aside: not entry.value.is_aside }
+        }
+
         if action is :step_grade {
           model[entry.key] = Pick {
             ..entry.value,
@@ -76,8 +94,11 @@ test "the fit has just the picks that a plain model has" (actions: Actions) {
       }
     }
 
-    expect app.fit.picks.size == model.size
-    for _, pick in model { expect app.fit.picks.has(pick) }
+    expect app.picks.size == model.size
+    expect app.fit.picks.size == model.count((_, pick) => not pick.is_aside)
+    for _, pick in model {
+      expect app.picks.has(pick) and app.fit.picks.has(pick) == not pick.is_aside
+    }
   }
 }
 
@@ -87,4 +108,6 @@ pub fn with_source(app: App, source: Source) -> App {
 }
 
 // The same exercise with these picks. It takes one search, where marking them takes one each.
-pub fn with_picks(app: App, picks: [Pick]) -> App { App { ..app, fit: Fit(picks) } }
+pub fn with_picks(app: App, picks: [Pick]) -> App {
+  App { ..app, picks, fit: Fit(picks.filter(pick => not pick.is_aside)) }
+}

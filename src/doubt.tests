@@ -95,7 +95,7 @@ fn ungraded(picks: [Pick], place: Place) -> (Int, Int) {
 test "with every pick good, the answers are exactly those of a search without grades" (
   scene: Scene,
 ) {
-  picks = scene.picks().map(pick => Pick { ..pick, grade: :good })
+  picks = scene.picks().map(pick => Pick { ..pick, grade: :good, is_aside: false })
   widest_ms = picks.map(pick => 20 * pick.width).max() else return
   places = List.filled_by(200 * 200, at => Place { east: at % 200, north: at / 200 })
   sums = places.map(place => ungraded(picks, place).1)

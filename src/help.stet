@@ -9,8 +9,9 @@ const lines = [
   "↑ ↓  1 to 5      switch station         p s  mark P or S at the cursor",
   "← →              slide the cursor       x    erase the nearest pick",
   "H L  Shift ← →   slide it faster        g    grade it good, fair or poor",
-  "+ -              zoom in or out         r    reveal or hide the answer",
-  "0                see the whole record   n    go on to the next quake",
+  "+ -              zoom in or out         a    set it aside, or bring it back",
+  "0                see the whole record   A    the same for the whole station",
+  "n                go to the next quake   r    reveal or hide the answer",
   "q                quit",
   "",
   "Traces   P S     your picks",
@@ -18,9 +19,10 @@ const lines = [
   "         P+0.12  this pick is 0.12 s later than predicted",
   "         ~P      it was marked too far zoomed out: zoom in and redo it",
   "         ● ◐ ○   it's good, fair (twice as uncertain) or poor (4 times)",
+  "         ×+0.12  it's aside, and counts for nothing in the fit",
   "Map      █       places that fit about as well as the best",
   "         + ?     the best fit, which is a ? while it's in doubt",
-  "         ▲ △     stations with and without picks",
+  "         ▲ △     stations with and without picks in use",
   "Both     ★       the truth, once it's revealed",
 ]
 

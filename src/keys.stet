@@ -30,5 +30,7 @@ pub const bindings = [
   Binding { keys: [:char('s'), :char('S')], action: :mark(:s) },
   Binding { keys: [:char('x'), :backspace, :delete], action: :erase },
   Binding { keys: [:char('g')], action: :step_grade },
+  Binding { keys: [:char('a')], action: :toggle_aside },
+  Binding { keys: [:char('A')], action: :toggle_station },
   Binding { keys: [:char('r')], action: :toggle_answer },
 ]

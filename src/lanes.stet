@@ -86,7 +86,8 @@ fn flag(app: App, station: StationIndex, phase: Phase) -> Run {
 }
 
 // How late the pick is against the prediction, which shows at a glance which pick is off. Its
-// grade follows, in the gutter's last column.
+// grade follows, in the gutter's last column. That fills the gutter, so the mark of a pick that's
+// aside takes the place of its letter.
 fn residual(app: App, station: StationIndex, phase: Phase) -> Run {
   pick = app.pick(station, phase) else return Run { text: "{phase.letter} ·", style: theme.faint }
   value = if app.fit.estimate() is some(estimate) {
@@ -95,10 +96,13 @@ fn residual(app: App, station: StationIndex, phase: Phase) -> Run {
     " set"
   }
 
-  Run {
-    text: "{phase.letter}{value.pad_end(5)}{theme.grade_glyph(pick.grade)}",
-    style: theme.ink(theme.phase_color(phase)),
+  (lead, style) = if pick.is_aside {
+    (theme.aside_glyph, theme.muted)
+  } else {
+    (phase.letter, theme.ink(theme.phase_color(phase)))
   }
+
+  Run { text: "{lead}{value.pad_end(5)}{theme.grade_glyph(pick.grade)}", style }
 }
 
 // The selected station's times in figures. It's also the key to the marks' letters. With the true

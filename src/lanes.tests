@@ -82,10 +82,12 @@ fn gutter_of(shot: Shot, station: StationIndex, phase: Phase) -> List<Cell> {
   copy shot.cells[shot.row_of(" Sta {station + 1} ") + 1 + Int(phase)][..8]
 }
 
-// The figure in the gutter, after any flag and the phase's letter, and before the grade.
+// The figure in the gutter, after any flag and the phase's letter or the mark of a pick that's
+// aside, and before the grade.
 fn figure_beside(shot: Shot, station: StationIndex, phase: Phase) -> Text {
   gutter = text_of(gutter_of(shot, station, phase)[1..7])
-  (gutter.trim().strip_prefix(phase.letter) else panic("{gutter} is for another phase")).trim()
+  lead = if shot.pick(station, phase)?.is_aside == true { "×" } else { phase.letter }
+  (gutter.trim().strip_prefix(lead) else panic("{gutter} should begin with {lead}")).trim()
 }
 
 fn expect_figures(shot: Shot) {

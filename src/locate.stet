@@ -24,7 +24,15 @@ pub const quarters_per_ms = 4
 fn Grade.discounted(self, ms: Int) -> Int { ms * (quarters_per_ms / @factor) }
 
 // `width` is what a column covered when the pick was marked. The search takes no notice of it.
-pub data Pick { station: Place, phase: Phase, sample: Sample, width: Scale, grade: Grade = :good }
+// Nor does it look at `is_aside`, since App doesn't give it a pick that's aside.
+pub data Pick {
+  station: Place,
+  phase: Phase,
+  sample: Sample,
+  width: Scale,
+  grade: Grade = :good,
+  is_aside: Bool = false,
+}
 
 pub fn Pick.time_ms(self) -> Int { @sample * sample_ms }
 

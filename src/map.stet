@@ -3,7 +3,7 @@
 import extra/tui { Color, Frame, Style }
 import ./app { App }
 import ./doubt
-import ./earth { Km, Phase, Place, map_km }
+import ./earth { Km, Place, map_km }
 import ./locate { Fit }
 import ./theme
 
@@ -49,8 +49,7 @@ pub fn draw(edit frame: Frame, app: App, is_trusted: Bool) {
   }
 
   for index, station in app.stations() {
-    is_picked = Phase.all.any(phase => app.pick(index, phase) is not none)
-    glyph = if is_picked { "▲" } else { "△" }
+    glyph = if app.is_in_use(index) { "▲" } else { "△" }
     (column, row) = cell_of(station, side)
     put_marker(edit frame, shades, column, row, glyph)
     put_marker(

@@ -49,7 +49,8 @@ pub fn draw(edit frame: Frame, app: App, layout: Layout) {
   draw_border(edit frame, chart.rows, headline(assessment.verdict), color)
 
   top = chart.rows + 2
-  for row, line in advice(app.fit, app.stations(), assessment) {
+  aside_count = app.picks.count(pick => pick.is_aside)
+  for row, line in advice(app.fit, app.stations(), assessment, aside_count) {
     frame.put(0, top + row, line, theme.ink(color))
   }
 
@@ -82,8 +83,9 @@ fn draw_border(edit frame: Frame, map_rows: Size, title: Str, color: Color) {
   frame.put(frame.columns - 1 - scale.char_count(), bottom, scale, theme.muted)
 }
 
-// Two lines, which fit the narrowest panel.
-fn advice(fit: Fit, stations: Network, assessment: Assessment) -> [Text; 2] {
+// Two lines, which fit the narrowest panel. With no pick in use there's no estimate below them,
+// which leaves room for a third.
+fn advice(fit: Fit, stations: Network, assessment: Assessment, aside_count: Int) -> List<Text> {
   reach_km = assessment.reach_km
   match assessment.verdict {
     :out_of_order => {
@@ -94,10 +96,12 @@ fn advice(fit: Fit, stations: Network, assessment: Assessment) -> [Text; 2] {
     :too_few if fit.picks.is_empty() => [
       "Slide to where a trace first",
       "jumps, zoom in, and press p.",
+      if aside_count > 0 { "{aside_count.with_noun("pick is", "picks are")} aside." } else { "" },
     ]
     :too_few => [
       "Needs {min_picks} picks from {min_stations} stations.",
-      "You have {fit.picks.size} from {doubt.station_count(fit)}.",
+      "You have {fit.picks.size} from {doubt.station_count(fit)}"
+        + if aside_count > 0 { " (+{aside_count} aside)." } else { "." },
     ]
     :conflicting => [
       "They scatter by {format.seconds(doubt.scatter(fit).isqrt())} s.",

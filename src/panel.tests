@@ -69,7 +69,8 @@ fn reach_of(fit: Fit) -> Text {
 
 fn expect_true_advice(shot: Shot) {
   fit = shot.app.fit
-  said = captions(shot)[..2].join(" ")
+  said = captions(shot)[..if fit.picks.size < 2 { 4 } else { 2 }].join(" ").trim()
+  aside_count = shot.app.picks.size - fit.picks.size
   match text_of(shot.panel()[0]).trim() {
     "LOCATED" => expect said == "Every place that fits is within {reach_of(fit)} km of the +."
     "UNSURE: FAR PLACES FIT TOO" if fit.picks.any(pick => 20 * pick.width > 600) => {
@@ -87,7 +88,12 @@ fn expect_true_advice(shot: Shot) {
     }
     "UNSURE: TOO FEW PICKS" if not fit.picks.is_empty() => {
       stations = shot.quake.stations.count(place => fit.picks.any(pick => pick.station == place))
-      expect said.ends_with("You have {fit.picks.size} from {stations}.")
+      aside = if aside_count > 0 { " (+{aside_count} aside)" } else { "" }
+      expect said.ends_with("You have {fit.picks.size} from {stations}{aside}.")
+    }
+    "UNSURE: TOO FEW PICKS" if aside_count > 0 => {
+      picks = if aside_count == 1 { "1 pick is" } else { "{aside_count} picks are" }
+      expect said == "Slide to where a trace first jumps, zoom in, and press p. {picks} aside."
     }
     "UNSURE: S MUST FOLLOW P" => {
       station = first_out_of_order(shot) else panic("every S follows its P")
@@ -113,11 +119,22 @@ test "the figures in the advice are true of any picks" (scene: Scene) {
   expect_true_advice(scene.shoot())
 }
 
-// The lowest-numbered station whose S isn't after its P.
+test "the advice for too few picks says how many are aside, and the captions keep their room" {
+  (count, in_use) = (each(1, 4, 10), each(0..=3))
+  var picks = Scene {}.picks().first_items(count).map(pick => pick)
+  for at, edit pick in picks { pick.is_aside = at >= in_use }
+  shot = Scene { is_revealed: true }.shoot_with(picks)
+  expect captions(shot).join(" ").contains("aside") == (count > in_use)
+  expect_true_advice(shot)
+  expect_captions(shot)
+}
+
+// The lowest-numbered station whose S isn't after its P, with both in use.
 fn first_out_of_order(shot: Shot) -> Int? {
   [0, 1, 2, 3, 4].find_where(
     station => shot.pick(station, :p) is some(p)
       and shot.pick(station, :s) is some(s)
+      and not (p.is_aside or s.is_aside)
       and s.sample <= p.sample
   )
 }
@@ -153,7 +170,13 @@ fn expect_source(lines: [Text], source: Source) -> List<Text> {
 fn expect_captions(shot: Shot) {
   (lines, best, truth) = (captions(shot), shot.app.fit.best, shot.quake.source)
   has_estimate = shot.app.fit.picks.size >= 2
-  if has_estimate { expect expect_source(lines[2..4], best) == [] } else { expect lines[2] == "" }
+  if has_estimate {
+    expect expect_source(lines[2..4], best) == []
+  } else if shot.app.fit.picks.is_empty() and not shot.app.picks.is_empty() {
+    expect lines[2].ends_with(" aside.") and lines[3] == ""
+  } else {
+    expect lines[2] == ""
+  }
 
   if shot.app.is_revealed {
     miss = "{km_between(best.epicenter, truth.epicenter).to_fixed(0)} km away"

@@ -31,6 +31,8 @@ pub data Scene {
   widths: [Width; 10]? = none,
   // In the same order. With none, all are good.
   grades: [Grade; 10]? = none,
+  // In the same order. With none, all are in use.
+  aside: [Bool; 10]? = none,
   selected: StationIndex = 0,
   // The cursor is put near one of the selected station's arrivals, so that marks are in view.
   cursor: (Phase, i8) = (:p, 0),
@@ -49,6 +51,7 @@ pub fn Scene.picks(self) -> List<Pick> {
     var pick = exact
     if @widths is some(widths) { pick.width = widths[at] }
     if @grades is some(grades) { pick.grade = grades[at] }
+    if @aside is some(aside) { pick.is_aside = aside[at] }
     match @attempts[at] {
       :exact => picks.push(pick)
       :skipped => {}
@@ -117,9 +120,7 @@ pub fn Shot.row_of(self, start: Str) -> Int {
 pub fn Shot.left_text(self, row: Int) -> Text { text_of(@cells[row][..8 + @layout.trace_columns]) }
 
 pub fn Shot.pick(self, station: StationIndex, phase: Phase) -> Pick? {
-  @app.fit.picks.first_where(
-    pick => pick.station == @quake.stations[station] and pick.phase == phase
-  )
+  @app.picks.first_where(pick => pick.station == @quake.stations[station] and pick.phase == phase)
 }
 
 // A station's heading and then the rows of its trace, without the gutter.

@@ -17,6 +17,7 @@ pub const estimate: Color = :numbered(203)
 
 pub const truth_glyph = "★"
 pub const coarse_glyph = "~"
+pub const aside_glyph = "×"
 
 pub const plain = ink(:numbered(252))
 pub const muted = ink(:numbered(245))

@@ -6,7 +6,7 @@ import ./locate { Fit, Pick, Source }
 import ./network { StationIndex }
 import ./perfect
 import ./quake { Quake, QuakeNumber }
-import ./scene { Scene, ms_of, words_after }
+import ./scene { Cell, Scene, ms_of, text_of, words_after }
 import ./timeline { Zoom }
 
 const up = "\x1b[A"
@@ -73,6 +73,8 @@ test "every key in the README does what it says there" {
     ("s S", Action.mark(:s)),
     ("x \x7f \x1b[3~", Action.erase),
     ("g", Action.step_grade),
+    ("a", Action.toggle_aside),
+    ("A", Action.toggle_station),
     ("r", Action.toggle_answer),
   )
 
@@ -435,6 +437,7 @@ test "a coarse pick that's graded down needn't widen the doubt, and keeps its fl
   player.sees("10p", same + ["UNSURE: FAR PLACES FIT TOO", "up to 13 km", "~P+0.00●"])
   player.sees("g", same + ["LOCATED", "within 7 km", "~P+0.00◐"])
   player.sees("g", same + ["LOCATED", "within 4 km", "~P+0.00○"])
+  player.sees("a", same + ["LOCATED", "within 5 km", "~×+0.00○"])
 }
 
 test "picks that are all poor give the same place, with more doubt" {
@@ -448,6 +451,78 @@ test "picks that are all poor give the same place, with more doubt" {
 
   expect player.press("").text().count("○") == 10
   player.sees("", ["UNSURE: FAR PLACES FIT TOO", "up to 15 km", "53 km E, 136 km N"])
+}
+
+test "a pick that's aside stays on its trace, and can be graded, brought back or marked again" {
+  var player = Player.with_late_s()
+  first = player.press("").runs()
+  poor = player.press("gg").runs()
+  player.sees("ga", ["LOCATED", "within 5 km", "53 km E, 136 km N", "origin 9.19", "×+3.00●"])
+  aside = player.press("").text()
+  expect aside.contains("┃") and aside.contains("S picked 42.30")
+  expect player.press("gg").text() == aside.replace("×+3.00●", "×+3.00○")
+  expect player.press("a").runs() == poor
+  expect player.press("as").runs() == first
+}
+
+test "A sets a whole station aside if any of its picks is in use, and otherwise brings it back" {
+  var player = Player.with_times(the_ten)
+  player.sees("a", ["LOCATED", "within 5 km", "▲5"])
+  player.sees("A", ["UNSURE: FAR PLACES FIT TOO", "up to 68 km", "△5"])
+  expect player.press("").text().count("×") == 2
+  player.sees("A", ["LOCATED", "within 4 km", "53 km E, 136 km N", "▲5"])
+  expect player.press("").text().count("×") == 0
+}
+
+test "an S that isn't after its P is in doubt at any grade, until it's set aside" {
+  times = [(3392, 5458), (2160, 3346), (2842, 4514), (670, 668), (2348, 3668)]
+  var player = Player.with_times(times, 11)
+  player.screen.app.apply(:move_to(668 / 2), 40)
+  player.sees("4gg", ["UNSURE: S MUST FOLLOW P", "○"])
+  player.sees("a", ["LOCATED", "within 3 km", "152 km E, 36 km N", "×-1.24○"])
+}
+
+test "g, a and A do nothing at a station with no picks" {
+  typed = each("", "Lplls2")
+  expect app_after(typed + each("g", "a", "A")) == app_after(typed)
+}
+
+// The banner and the map at 80 by 24.
+fn chart_of(app: App) -> List<List<Cell>> { copy Scene {}.shoot_app(app).panel()[..16] }
+
+test "with its only pick aside the map is dark again, but q and n still ask first" {
+  var player = Player(App(8))
+  dark = chart_of(player.screen.app)
+  expect player.press("p").text().count("█") > 28 * 13
+  player.sees("a", ["UNSURE: TOO FEW PICKS", "1 pick is aside."])
+  expect chart_of(player.screen.app) == dark
+
+  aside = player.press("").runs()
+  player.sees(each("q", "n"), ["Your picks will be lost"])
+  expect player.press(escape).runs() == aside and not player.session.has_quit()
+  _ = player.press("xq")
+  expect player.session.has_quit()
+}
+
+test "a pick that's aside leaves the map and the predictions as if it were erased" (
+  scene: Scene,
+  choice: u8,
+) {
+  var picks = scene.picks()
+  if picks.is_empty() { return }
+  picks[choice % picks.size].is_aside = true
+  shot = scene.shoot_with(picks)
+  erased = scene.shoot_with(picks.filter(pick => not pick.is_aside))
+
+  // Only the advice for too few picks may differ.
+  is_too_few = text_of(shot.panel()[0]).contains("TOO FEW PICKS")
+  rows = if is_too_few { shot.layout.map_rows + 2 } else { shot.panel().size }
+  expect shot.panel()[..rows] == erased.panel()[..rows]
+  for station in 0..5 {
+    for phase in Phase.all {
+      expect shot.app.predicted_ms(station, phase) == erased.app.predicted_ms(station, phase)
+    }
+  }
 }
 
 test "r reveals the true location and arrival times, and hides them again" {
@@ -527,7 +602,7 @@ test "no one key quits, or loses more than one pick, while the answer is hidden"
     var player = Player(start.screen.app)
     player.session.send_event(event)
     _ = player.press("")
-    expect not player.session.has_quit() and player.screen.app.fit.picks.size >= 2
+    expect not player.session.has_quit() and player.screen.app.picks.size >= 2
   }
 }
 
@@ -546,6 +621,7 @@ test "the help fits the smallest terminal, and takes the keys until it's closed"
   expect screen.contains("Each trace jumps twice") and screen.contains("once it's revealed")
   expect screen.contains("~P      it was marked too far zoomed out")
   expect screen.contains("g    grade it") and screen.contains("● ◐ ○   it's good, fair")
+  expect screen.contains("a    set it aside") and screen.contains("×+0.12  it's aside")
   expect not screen.contains("…")
   expect screen_after("?lpr" + each(escape, "?", "q", "\r")) == screen_after("")
 }
