@@ -7,10 +7,15 @@ pub fn seconds(ms: Int) -> Text {
   "{sign}{hundredths / 100}.{(hundredths % 100).zero_pad(2)}"
 }
 
+pub fn signed_seconds(ms: Int) -> Text { sign_of(ms) + seconds(ms.abs()) }
+
 // Signed seconds in five columns, so a large one has fewer decimals.
 pub fn offset(ms: Int) -> Text {
-  digits = if ms.abs() < 9995 { seconds(ms.abs()) } else { "{(ms.abs() + 500) / 1000}s" }
-  (if ms <= -5 { "-" } else { "+" }) + digits
+  if ms.abs() < 9995 { signed_seconds(ms) } else { "{sign_of(ms)}{(ms.abs() + 500) / 1000}s" }
+}
+
+fn sign_of(ms: Int) -> Str {
+  if ms <= -5 { "-" } else { "+" }
 }
 
 test offset {

@@ -12,7 +12,7 @@ const lines = [
   "+ -              zoom in or out         a    set it aside, or bring it back",
   "0                see the whole record   A    the same for the whole station",
   "n                go to the next quake   r    reveal or hide the answer",
-  "q                quit",
+  "q                quit                   t    review your picks in a table",
   "",
   "Traces   P S     your picks",
   "         p s     arrivals that the estimate predicts",

@@ -11,7 +11,7 @@ import ./network { StationIndex }
 import ./perfect
 import ./quake { Quake, QuakeNumber }
 import ./record { Sample }
-import ./view { Screen }
+import ./view { Dialog, Screen }
 
 // What the student did about one arrival. `off` is in samples.
 pub type Attempt = exact | skipped | off(i8)
@@ -82,8 +82,8 @@ pub fn Scene.shoot_with(self, picks: [Pick]) -> Shot {
 }
 
 // An exercise on this scene's quake and terminal.
-pub fn Scene.shoot_app(self, take exercise: App) -> Shot {
-  var screen = Screen { app: exercise }, session = ui.Session.new((@columns, @rows))
+pub fn Scene.shoot_app(self, take exercise: App, dialog: Dialog? = none) -> Shot {
+  var screen = Screen { app: exercise, dialog }, session = ui.Session.new((@columns, @rows))
   frame = session.render((edit provider) => with ui.View = edit provider { view.show(edit screen) })
   cells = frame.runs().map(runs => {
     var row =

@@ -9,6 +9,7 @@ import ./lanes
 import ./layout { Layout, gutter_columns, min_columns, min_rows }
 import ./panel
 import ./record { sample_ms }
+import ./review
 import ./theme
 
 const key_hints = [
@@ -23,7 +24,7 @@ const key_hints = [
   ("q", "quit"),
 ]
 
-type Dialog = help | confirm_next_quake | confirm_quit
+pub type Dialog = help | table_of_picks | confirm_next_quake | confirm_quit
 
 pub data Screen { app: App, dialog: Dialog? = none }
 
@@ -36,6 +37,7 @@ pub fn show(edit screen: Screen) {
     ui.canvas((edit frame) => draw(edit frame, screen.app, layout))
     match screen.dialog {
       :help => help_dialog(edit screen)
+      :table_of_picks => table_dialog(edit screen)
       :confirm_next_quake => next_quake_dialog(edit screen, layout)
       :confirm_quit => quit_dialog(edit screen)
       none => {}
@@ -59,6 +61,7 @@ fn handle_keys(edit screen: Screen, layout: Layout) {
   }
 
   if ui.is_pressed(:char('?')) { screen.dialog = :help }
+  if ui.is_pressed(:char('t')) { screen.dialog = :table_of_picks }
   if ui.is_pressed(:char('n')) {
     if screen.app.has_unfinished_work() {
       screen.dialog = :confirm_next_quake
@@ -76,6 +79,13 @@ fn help_dialog(edit screen: Screen) {
   ui.dialog("help", "How to locate a quake (Esc closes this)", width: :fit, () => {
     help.show()
     if is_dismissed() or ui.is_pressed(:char('?')) or ui.is_pressed(:enter) { screen.dialog = none }
+  })
+}
+
+fn table_dialog(edit screen: Screen) {
+  ui.dialog("table", "Your picks (Esc closes this)", width: :fit, () => {
+    review.show(screen.app)
+    if is_dismissed() or ui.is_pressed(:char('t')) { screen.dialog = none }
   })
 }
 

@@ -525,6 +525,42 @@ test "a pick that's aside leaves the map and the predictions as if it were erase
   }
 }
 
+// Station 3's P is early, and station 5's S is late and poor.
+fn Player.with_two_picks() -> Player {
+  var player = Player(App(8))
+  _ = player.press(closest_zoom)
+  for (typed, time) in [("3p", 1536), ("5sgg", 4230)] {
+    player.screen.app.apply(:move_to(time / 2), 40)
+    _ = player.press(typed)
+  }
+
+  player
+}
+
+// The screen after these keys, with one space between words.
+fn Player.words(edit self, typed: Str) -> Text { @press(typed).text().words().list().join(" ") }
+
+test "t opens a table of all ten arrivals, with nothing of the answer" {
+  var player = Player.with_two_picks()
+  screen = player.words("t")
+  expect screen.count("not picked") == 8
+  expect screen.contains("Sta 3 P 15.36 good +0.00 │")
+  expect screen.contains("Sta 5 S 42.30 poor +0.00 │")
+  expect not screen.lower_ascii().contains(each("true", "error", "overrated"))
+}
+
+test "no key changes the exercise while the table is open, and t, Esc or q closes it" {
+  var player = Player.with_two_picks()
+  (closed, app) = (player.press("").runs(), player.screen.app)
+  open = player.press("t").runs()
+  for typed in "x r n y g a A p s 1 j l L + - 0 ? \t \r \x7f {up} {left} {home}".split(' ') {
+    expect player.press(typed).runs() == open and player.screen.app == app
+  }
+
+  expect player.press(each("t", escape, "q")).runs() == closed and player.screen.app == app
+  expect not player.session.has_quit()
+}
+
 test "r reveals the true location and arrival times, and hides them again" {
   var player = Player(App(8))
   for station in 0..5 { _ = player.pick(station, :p, late: 5 * station) }
@@ -608,7 +644,7 @@ test "no one key quits, or loses more than one pick, while the answer is hidden"
 
 test "q quits at once on a terminal that's too small, even with picks or a dialog open" {
   var player = Player()
-  _ = player.press(each("p", "pq", "pn", "p?"))
+  _ = player.press(each("p", "pq", "pn", "p?", "pt"))
   player.session.resize(each((79, 24), (80, 23), (1, 1), (0, 0)))
   _ = player.press("y")
   expect not player.session.has_quit()
@@ -622,6 +658,7 @@ test "the help fits the smallest terminal, and takes the keys until it's closed"
   expect screen.contains("~P      it was marked too far zoomed out")
   expect screen.contains("g    grade it") and screen.contains("● ◐ ○   it's good, fair")
   expect screen.contains("a    set it aside") and screen.contains("×+0.12  it's aside")
+  expect screen.contains("t    review your picks")
   expect not screen.contains("…")
   expect screen_after("?lpr" + each(escape, "?", "q", "\r")) == screen_after("")
 }
