@@ -8,7 +8,7 @@ pub const min_stations = 3
 pub const distant_km = 10
 
 // However well the picks agree, a good one is taken to be uncertain by this much.
-const pick_error_ms = 300
+pub const pick_error_ms = 300
 
 // Picks that scatter by more than this can't all be on their arrivals.
 const max_scatter_ms = 2 * pick_error_ms

@@ -1,3 +1,6 @@
+import ./app
+import ./earth { Place }
+import ./locate { Source }
 import ./scene { Scene, Shot, ms_of, text_of }
 
 // The words of each of the table's rows, from the top down.
@@ -41,6 +44,18 @@ fn expect_table(shot: Shot) {
       for word in ["not", "picked"] { expect_word(edit words, word) }
     }
 
+    if shot.app.is_revealed {
+      true_ms = shot.quake.source.arrival_ms(place, phase)
+      expect_time(edit words, true_ms)
+      if shot.pick(station, phase) is some(pick) {
+        error_ms = 20 * pick.sample - true_ms
+        expect_time(edit words, error_ms, is_signed: true)
+        if not pick.is_aside and error_ms.abs() > 300 * [1, 2, 4][Int(pick.grade)] {
+          expect_word(edit words, "overrated")
+        }
+      }
+    }
+
     expect words == []
   }
 }
@@ -55,4 +70,41 @@ test "residuals wait for the second pick in use" {
   var picks = scene.picks()
   for at in 0..each(0..=2) { picks[at].is_aside = false }
   expect_table(scene.shoot_app(scene.shoot_with(picks).app, :table_of_picks))
+}
+
+test "the longest rows fit the smallest terminal" {
+  scene = Scene { widths: [100; 10], aside: [each(false, true); 10], is_revealed: true }
+  var picks = scene.picks()
+  for at, edit pick in picks {
+    pick.sample = if at % 3 == 0 { 0 } else { 3999 }
+  }
+
+  shot = scene.shoot_app(scene.shoot_with(picks).app, :table_of_picks)
+  expect_table(shot)
+  expect not shot.cells.any(row => text_of(row).contains("…"))
+}
+
+test "a pick is overrated only beyond 0.3 s times its factor, either way" {
+  (grade, limit_ms) = each((Grade.good, 300), (Grade.fair, 600), (Grade.poor, 1200))
+  (sign, beyond_ms) = (each(-1, 1), each(0, 1))
+  scene = Scene { grades: [grade; 10], is_revealed: true }
+  shot = scene.shoot()
+
+  // Moving the origin time gives the first pick just this error.
+  source = shot.quake.source
+  origin_ms =
+    source.origin_ms + source.residual_ms(shot.app.picks[0]) - sign * (limit_ms + beyond_ms)
+  moved = app.with_source(shot.app, Source { ..source, origin_ms })
+  expect rows_of(scene.shoot_app(moved, :table_of_picks))[0].has("overrated") == (beyond_ms == 1)
+}
+
+test "until the reveal, the table is the same whatever the hidden source is" (
+  scene: Scene,
+  other: Place,
+  origin_ms: u16,
+) {
+  real = Scene { ..scene, is_revealed: false }.shoot().app
+  decoy = app.with_source(real, Source { epicenter: other, origin_ms })
+  expect scene.shoot_app(real, :table_of_picks).cells
+    == scene.shoot_app(decoy, :table_of_picks).cells
 }

@@ -549,6 +549,22 @@ test "t opens a table of all ten arrivals, with nothing of the answer" {
   expect not screen.lower_ascii().contains(each("true", "error", "overrated"))
 }
 
+test "while the answer is revealed, the table has true times, errors and overrated picks" {
+  var player = Player.with_two_picks()
+  screen = player.words("rt")
+  expect screen.contains("Sta 3 P 15.36 good +0.00 15.78 -0.42 overrated │")
+  expect screen.contains("Sta 5 S 42.30 poor +0.00 39.30 +3.00 overrated │")
+  expect screen.contains("Sta 1 P not picked 30.16 │")
+
+  mended = player.words("t3g5at")
+  expect mended.contains("Sta 3 P 15.36 fair 15.78 -0.42 │")
+  expect mended.contains("Sta 5 S 42.30 poor aside 39.30 +3.00 │")
+
+  hidden = player.words("trt")
+  expect hidden.contains("Sta 3 P 15.36 fair │") and hidden.contains("Sta 1 P not picked │")
+  expect not hidden.lower_ascii().contains(each("true", "error", "overrated"))
+}
+
 test "no key changes the exercise while the table is open, and t, Esc or q closes it" {
   var player = Player.with_two_picks()
   (closed, app) = (player.press("").runs(), player.screen.app)
