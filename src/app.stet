@@ -41,11 +41,7 @@ pub type App {
     @picks.count(pick => pick.station == place and pick.phase == phase) <= 1
   }
 
-fn in_use(picks: [Pick]) -> List<Pick> {
-  claim result == picks.filter(pick => not pick.is_aside)
-
-  picks.filter(pick => not pick.is_aside)
-}
+fn in_use(picks: [Pick]) -> List<Pick> { picks.filter(pick => not pick.is_aside) }
 
 pub fn App.new(number: QuakeNumber) -> App {
   claim result.picks.is_empty() and not result.is_revealed and result.timeline.cursor == 0
@@ -174,9 +170,7 @@ pub fn App.apply(edit self, action: Action, columns: Columns) {
 
   // Grading takes the pick that erasing would, and changes nothing but its grade.
   spec target = (old self).nearest_pick(columns)
-  claim if action is :erase {
-    every pick in old @picks { @picks.has(pick) == (pick != target) }
-  }
+  claim if action is :erase { @picks == (old @picks).filter(pick => pick != target) }
 
   claim if action is :step_grade {
     @picks == (old @picks).map(pick => if pick == target {
@@ -187,13 +181,7 @@ pub fn App.apply(edit self, action: Action, columns: Columns) {
   }
 
   // So does setting aside, which changes nothing but whether it's aside.
-  claim if action is :toggle_aside {
-    @picks == (old @picks).map(pick => if pick == target {
-      Pick { ..pick, is_aside: not pick.is_aside }
-    } else {
-      pick
-    })
-  }
+  claim if action is :toggle_aside { @picks == toggled(old @picks, target) }
 
   // All of the selected station's picks go aside, or come back if none of them was in use.
   spec here = (old self).stations()[old @selected]
@@ -251,6 +239,72 @@ pub fn source_is_ignored(
   proof_only(identical(real, App { ..decoy, quake: real.quake }))
 }
 
+// Setting a pick aside leaves just the fit that erasing it would. The shading, the banner and the
+// predictions all follow from that. This is here for its claim, and nothing calls it.
+pub fn aside_is_as_erased(take kept: App, columns: Columns) -> ProofOnly<Bool> {
+  require kept.nearest_pick(columns) is some(pick) and not pick.is_aside
+  claim result
+
+  if kept.nearest_pick(columns) is some(target) {
+    proof same_in_use(kept.picks, target)
+  }
+
+  var erased = copy kept
+  kept.apply(:toggle_aside, columns)
+  erased.apply(:erase, columns)
+  proof_only(identical(kept.fit, erased.fit))
+}
+
+spec fn toggled(picks: [Pick], target: Pick?) -> [Pick] {
+  picks.map(pick => if pick == target {
+    Pick { ..pick, is_aside: not pick.is_aside }
+  } else {
+    pick
+  })
+}
+
+proof fn same_in_use(picks: [Pick], target: Pick) {
+  require not target.is_aside
+
+  claim toggled(picks, target).filter(pick => not pick.is_aside)
+    == picks.filter(pick => pick != target).filter(pick => not pick.is_aside)
+
+  if picks.size > 0 { same_in_use(picks[..picks.size - 1], target) }
+}
+
+// Bringing it back restores the whole exercise. This too is here only for its claim.
+pub fn aside_is_undone(app: App, columns: Columns) -> ProofOnly<Bool> {
+  claim result
+
+  var after = copy app
+  spec first = app.nearest_pick(columns)
+  after.apply(:toggle_aside, columns)
+  spec second = after.nearest_pick(columns)
+  prove identical(after, App { ..app, picks: after.picks, fit: after.fit })
+  prove if first is some(pick) {
+    after.picks.has(Pick { ..pick, is_aside: not pick.is_aside })
+  }
+
+  prove if second is some(pick) {
+    app.picks.has(pick) or app.picks.has(Pick { ..pick, is_aside: not pick.is_aside })
+  }
+
+  prove if first is some(pick) {
+    second is some(other) and other.phase == pick.phase and other.station == pick.station
+  }
+
+  prove if first is some(pick) {
+    second == Pick { ..pick, is_aside: not pick.is_aside }
+  } else {
+    second is none
+  }
+
+  prove if second is some(pick) { not app.picks.has(pick) }
+  after.apply(:toggle_aside, columns)
+  prove after.picks == app.picks
+  proof_only(identical(after, app))
+}
+
 // How far from the cursor the student sees a pick, or would if the screen were wide enough.
 spec fn columns_away(pick: Pick, timeline: Timeline, columns: Columns) -> Int {
   scale = timeline.window(columns).scale
@@ -277,8 +331,8 @@ fn App.step_nearest_grade(edit self, columns: Columns) {
 
 fn App.toggle_nearest_aside(edit self, columns: Columns) {
   nearest = @nearest_pick(columns) else return
-  toggled = Pick { ..nearest, is_aside: not nearest.is_aside }
-  @set_picks(@picks.map(pick => if pick == nearest { toggled } else { pick }))
+  changed = Pick { ..nearest, is_aside: not nearest.is_aside }
+  @set_picks(@picks.map(pick => if pick == nearest { changed } else { pick }))
 }
 
 fn App.toggle_station(edit self) {
@@ -291,6 +345,10 @@ fn App.toggle_station(edit self) {
 }
 
 fn App.set_picks(edit self, take picks: List<Pick>) {
+  proved require every place: Place, phase: Phase {
+    picks.count(pick => pick.station == place and pick.phase == phase) <= 1
+  }
+
   @fit = Fit(in_use(picks))
   @picks = picks
 }
@@ -305,6 +363,16 @@ fn App.nearest_pick(self, columns: Columns) -> Pick? {
     if pick.station == @stations()[@selected] {
       result is some(nearest)
         and columns_away(nearest, @timeline, columns) <= columns_away(pick, @timeline, columns)
+    }
+  }
+
+  // Nothing but their times and phases settles a tie, so grading or setting aside can't change it.
+  claim every pick in @picks {
+    if pick.station == @stations()[@selected]
+        and result is some(nearest)
+        and columns_away(nearest, @timeline, columns) == columns_away(pick, @timeline, columns) {
+      ((nearest.sample - @timeline.cursor).abs(), Int(nearest.phase))
+        <= ((pick.sample - @timeline.cursor).abs(), Int(pick.phase))
     }
   }
 

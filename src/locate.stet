@@ -138,6 +138,16 @@ pub proof fn estimate_is_best(fit: Fit, place: Place, origin_ms: Int) {
   }
 }
 
+// With every pick good, it's the plain sum of the squared residuals that's least.
+pub proof fn good_picks_weigh_alike(picks: [Pick], place: Place, origin_ms: Int) {
+  require every pick in picks { pick.grade == :good }
+
+  claim squared_error(picks, place, origin_ms)
+    == 16 * picks.sum(
+      pick => (implied_origin(pick, place) - origin_ms) * (implied_origin(pick, place) - origin_ms)
+    )
+}
+
 fn index_of(place: Place) -> Int { place.north * map_km + place.east }
 
 fn place_at(index: Int) -> Place { Place { east: index % map_km, north: index / map_km } }
