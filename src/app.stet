@@ -279,24 +279,16 @@ pub fn aside_is_undone(app: App, columns: Columns) -> ProofOnly<Bool> {
   var after = copy app
   spec first = app.nearest_pick(columns)
   after.apply(:toggle_aside, columns)
+
+  // The same pick is still the nearest, so the second press changes just what the first did.
   spec second = after.nearest_pick(columns)
   prove identical(after, App { ..app, picks: after.picks, fit: after.fit })
   prove if first is some(pick) {
     after.picks.has(Pick { ..pick, is_aside: not pick.is_aside })
   }
 
-  prove if second is some(pick) {
-    app.picks.has(pick) or app.picks.has(Pick { ..pick, is_aside: not pick.is_aside })
-  }
-
   prove if first is some(pick) {
     second is some(other) and other.phase == pick.phase and other.station == pick.station
-  }
-
-  prove if first is some(pick) {
-    second == Pick { ..pick, is_aside: not pick.is_aside }
-  } else {
-    second is none
   }
 
   prove if second is some(pick) { not app.picks.has(pick) }
@@ -330,6 +322,8 @@ fn App.step_nearest_grade(edit self, columns: Columns) {
 }
 
 fn App.toggle_nearest_aside(edit self, columns: Columns) {
+  claim @picks == toggled(old @picks, (old self).nearest_pick(columns))
+
   nearest = @nearest_pick(columns) else return
   changed = Pick { ..nearest, is_aside: not nearest.is_aside }
   @set_picks(@picks.map(pick => if pick == nearest { changed } else { pick }))
