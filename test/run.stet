@@ -55,6 +55,14 @@ fn play(columns: u16, rows: u16) {
   wait_for(terminal, edit screen, "★ 53 km E, 136 km N")
   wait_for(terminal, edit screen, "origin 9.19 s, 0 km away")
 
+  // The cursor is on station 5's S. Without that station, the mirror image fits again.
+  terminal.add("ggA".bytes)
+  wait_for(terminal, edit screen, "UNSURE: FAR PLACES FIT TOO")
+  terminal.add("t".bytes)
+  wait_for(terminal, edit screen, "Sta 5 S       39.30  poor  aside")
+  terminal.add("qA".bytes)
+  wait_for(terminal, edit screen, "LOCATED")
+
   // With the answer hidden again, q asks first.
   terminal.add("rq".bytes)
   wait_for(terminal, edit screen, "Press y to quit")
