@@ -611,7 +611,9 @@ test "until the reveal, no key shows anything of the hidden source" (
     expect real.press("").runs() == decoy.press("").runs()
   }
 
-  expect real.press("r").runs() != decoy.press("r").runs()
+  // r does nothing while the table is open.
+  reveal_keys = if real.screen.dialog == :table_of_picks { "tr" } else { "r" }
+  expect real.press(reveal_keys).runs() != decoy.press(reveal_keys).runs()
 }
 
 test "however good the picks are, the screen shows nothing of the hidden source" (
