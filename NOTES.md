@@ -21,6 +21,8 @@ None.
    UNSURE into LOCATED.
 8. A pick that's aside counts for nothing: the estimate, the shading, the banner and the predictions
    are just what they'd be if I had erased it. Bringing it back restores them.
+9. A circle and its figures come from that station's place and its two picks alone.
+10. `c` changes no pick, estimate, prediction or banner.
 
 ## Other rules that a user would notice
 - A pick that's aside keeps its time, width, grade and line, and `x` and `g` still reach it. The
@@ -51,6 +53,14 @@ None.
 - Each trace is scaled to its own largest swing, and zooming doesn't change that scale.
 - The figure beside a trace is its pick minus the predicted arrival, in seconds, whatever its grade
   and even if it's aside. The table's residual is the same, but always to the hundredth.
+- A station has a circle when its P and S are both in use and the S is after the P, whatever their
+  grades and widths. It's drawn at its radius to the meter, and not at the rounded figure. A radius
+  of 0 has its figures, and draws nothing.
+- A circle never hides a place that fits (rule 3). Where it crosses a cell that holds one, the whole
+  cell is solid and the line is cut out of it, as a station is. There the selected station's line is
+  the darker one, since that's what stands out.
+- A cell has one brightness, so all the lines in it are bright if the selected station's is there.
+- The bottom row names `g`, `a`, `t` and `c` once all four fit, which is from 111 columns.
 - Marks that share a column have one line, and their letters stand side by side. The
   cursor's line covers a predicted or true one, but not a pick's.
 - `x` measures "nearest" in columns, as the student sees it, and by time only in a tie. The
