@@ -1,5 +1,6 @@
 // The exercise in progress, and what the student can do to it. The screen sees the quake only
 // through this module.
+import ./circle { Circle }
 import ./earth { Phase, Place, travel_ms }
 import ./locate { Fit, Pick, Source }
 import ./network { Network, StationIndex, station_count }
@@ -83,6 +84,10 @@ pub fn App.pick(self, station: StationIndex, phase: Phase) -> Pick? {
 // Whether any of the station's picks is in use.
 pub fn App.is_in_use(self, station: StationIndex) -> Bool {
   @picks.any(pick => pick.station == @quake.stations[station] and not pick.is_aside)
+}
+
+pub fn App.circle(self, station: StationIndex) -> Circle? {
+  Circle.of_picks(try @pick(station, :p), try @pick(station, :s))
 }
 
 pub fn App.predicted_ms(self, station: StationIndex, phase: Phase) -> Int? {

@@ -1,6 +1,7 @@
 // The left of the screen: a lane for each station, above a time axis.
 import extra/tui { Color, Frame, Run, Style }
 import ./app { App }
+import ./circle { Circle }
 import ./doubt
 import ./earth { Phase }
 import ./format
@@ -38,6 +39,8 @@ fn draw_lane(edit lane: Frame, app: App, station: StationIndex, window: Window) 
   for phase in Phase.all {
     lane.put_row(0, 1 + Int(phase), [flag(app, station, phase), residual(app, station, phase)])
   }
+
+  if is_selected and app.circle(station) is some(circle) { draw_figures(edit lane, circle) }
 
   var lines = marks.lines(app, station, window)
   marks.draw_letters(edit lane, lines, window)
@@ -103,6 +106,14 @@ fn residual(app: App, station: StationIndex, phase: Phase) -> Run {
   }
 
   Run { text: "{lead}{value.pad_end(5)}{theme.grade_glyph(pick.grade)}", style }
+}
+
+// These go in the gutter, below the residuals. Only the selected station's lane is tall enough.
+fn draw_figures(edit lane: Frame, circle: Circle) {
+  lane.put(1, 3, "S-P", theme.muted)
+  lane.put(1, 4, "{format.seconds(circle.lag_ms)} s", theme.plain)
+  lane.put(1, 5, "radius", theme.muted)
+  lane.put(1, 6, "{circle.radius_km()} km", theme.plain)
 }
 
 // The selected station's times in figures. It's also the key to the marks' letters. With the true

@@ -153,6 +153,19 @@ test "a pick that's a second late is plus most of that, and an early one is minu
   expect -1000 <= ms_of(figure_beside(early.shoot(), 2, :p)) <= -500
 }
 
+test "just the selected station has its S minus P time and radius, if it has a circle" (
+  scene: Scene,
+) {
+  shot = Scene { ..scene, aside: each(scene.aside, none) }.shoot()
+  for station in 0..5 {
+    if station == scene.selected and shot.wanted_circle(station) is some((seconds, km)) {
+      expect shot.figures(station) == "S-P {seconds.to_fixed(2)} s radius {km.to_fixed(0)} km"
+    } else {
+      expect shot.figures(station) == ""
+    }
+  }
+}
+
 test "each number on the axis is at the column of its time" (scene: Scene) {
   shot = scene.shoot()
   axis = shot.cells[shot.row_of("seconds")][8..8 + shot.layout.trace_columns]

@@ -43,6 +43,7 @@ test "every lane has room for its marks and two rows of trace" (columns: Extent,
   layout = Layout.of_screen(min_columns + columns, min_rows + rows) else panic("it's large enough")
   heights = List.filled_by(station_count, station => layout.lane_rows(station, 2))
   expect heights.all(height => 3 <= height <= heights[2])
+  expect heights[2] >= 7  // For the selected station's S minus P time and radius.
   expect heights.sum() + rows_below_lanes == layout.rows
   expect layout.trace_columns >= 38 and layout.map_rows >= 14
 }

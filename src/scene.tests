@@ -123,6 +123,22 @@ pub fn Shot.pick(self, station: StationIndex, phase: Phase) -> Pick? {
   @app.picks.first_where(pick => pick.station == @quake.stations[station] and pick.phase == phase)
 }
 
+// The words in a station's gutter, below its name and its two residuals.
+pub fn Shot.figures(self, station: StationIndex) -> Text {
+  top = @row_of(" Sta {station + 1} ")
+  rows = @cells[top + 3..top + @lane(station).size]
+  rows.map(row => text_of(row[..8])).join(" ").words().list().join(" ")
+}
+
+// A plain model of a station's S minus P time in seconds, and its radius in kilometers.
+pub fn Shot.wanted_circle(self, station: StationIndex) -> (F64, F64)? {
+  (p, s) = (try @pick(station, :p), try @pick(station, :s))
+  seconds = 0.02 * F64(s.sample - p.sample)
+  if p.is_aside or s.is_aside or seconds <= 0.0 { return none }
+  path_km = 8.4 * seconds
+  (seconds, if path_km <= 10.0 { 0.0 } else { (path_km * path_km - 100.0).sqrt() })
+}
+
 // A station's heading and then the rows of its trace, without the gutter.
 pub fn Shot.lane(self, station: StationIndex) -> List<List<Cell>> {
   top = @row_of(" Sta {station + 1} ")

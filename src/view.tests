@@ -6,7 +6,7 @@ import ./locate { Fit, Pick, Source }
 import ./network { StationIndex }
 import ./perfect
 import ./quake { Quake, QuakeNumber }
-import ./scene { Cell, Scene, ms_of, text_of, words_after }
+import ./scene { Cell, Scene, Shot, ms_of, text_of, words_after }
 import ./timeline { Zoom }
 
 const up = "\x1b[A"
@@ -575,6 +575,47 @@ test "no key changes the exercise while the table is open, and t, Esc or q close
 
   expect player.press(each("t", escape, "q")).runs() == closed and player.screen.app == app
   expect not player.session.has_quit()
+}
+
+// The whole screen at 80 by 24 after these keys.
+fn Player.shot(edit self, typed: Str) -> Shot {
+  _ = @press(typed)
+  Scene { number: @screen.app.number }.shoot_app(@screen.app, @screen.dialog)
+}
+
+test "each station has its S minus P time and radius while it's selected, at any zoom" {
+  var player = Player.with_times(the_ten)
+  _ = player.press(each("", "--", "0"))
+  for station, (time, km) in [
+    ("14.98", 125),
+    ("9.30", 77),
+    ("4.72", 38),
+    ("5.44", 45),
+    ("12.54", 105),
+  ] {
+    expect player.shot("{station + 1}").figures(station) == "S-P {time} s radius {km} km"
+  }
+}
+
+test "the figures follow the picks, down to a radius of 0, and go when S isn't after P" {
+  var player = Player(App(11))
+  _ = player.press(closest_zoom + "4")
+  for (typed, time, figures) in [
+    ("p", 670, ""),
+    ("s", 792, "S-P 1.22 s radius 2 km"),
+    ("s", 788, "S-P 1.18 s radius 0 km"),
+    ("s", 670, ""),
+  ] {
+    player.screen.app.apply(:move_to(time / 2), 40)
+    expect player.shot(typed).figures(3) == figures
+  }
+
+  player.sees("", ["UNSURE: S MUST FOLLOW P"])
+}
+
+test "the largest figures fit beside the trace" {
+  var player = Player.with_times([(0, 7998)])
+  expect player.shot("").figures(0) == "S-P 79.98 s radius 672 km"
 }
 
 test "r reveals the true location and arrival times, and hides them again" {
