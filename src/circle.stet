@@ -1,10 +1,12 @@
 // How far away a station's S minus P time puts the quake. It's given that station's two picks, and
 // knows nothing of the other picks, the estimate or the answer.
-import ./earth { Place, depth_km }
+import ./earth { Place, depth_km, map_km }
 import ./locate { Pick }
 
 // How far away the quake is for each second that S lags behind P, at 6 and 3.5 km/s.
 const meters_per_lag_second = 8400
+
+const map_m = map_km * 1000
 
 // `lag_ms` is S minus P. The radius is along the ground, and is rounded down to a meter.
 pub data Circle { center: Place, lag_ms: Int, radius_m: Int }
@@ -18,3 +20,32 @@ pub fn Circle.of_picks(p: Pick, s: Pick) -> Circle? {
 }
 
 pub fn Circle.radius_km(self) -> Int { (@radius_m + 500) / 1000 }
+
+// A dot of the map, counted from its southwest corner.
+pub data Dot { x: Int, y: Int }
+
+// The part of the circle that's on a map with `side` dots to a side. There's a dot wherever the
+// circle crosses the middle of a row or a column of them, which makes a thin line with no gaps. A
+// dot may be listed more than once.
+pub fn Circle.dots(self, side: Size) -> List<Dot> {
+  var dots = List<Dot>()
+  if @radius_m == 0 { return dots }
+  (east_m, north_m) = (@center.east * 1000, @center.north * 1000)
+  for line in 0..side {
+    middle_m = (2 * line + 1) * map_m / (2 * side)
+    for y in @crossings(middle_m - east_m, north_m, side) { dots.push(Dot { x: line, y }) }
+    for x in @crossings(middle_m - north_m, east_m, side) { dots.push(Dot { x, y: line }) }
+  }
+
+  dots
+}
+
+// Which dots of a line the circle crosses it at. The line passes `offset_m` from the center, and is
+// nearest to it at `nearest_m` along its length.
+fn Circle.crossings(self, offset_m: Int, nearest_m: Int, side: Size) -> List<Int> {
+  if offset_m.abs() > @radius_m { return [] }
+  half_chord_m = (@radius_m * @radius_m - offset_m * offset_m).isqrt()
+  [nearest_m - half_chord_m, nearest_m + half_chord_m]
+    .filter(along_m => 0 <= along_m < map_m)
+    .map(along_m => along_m * side / map_m)
+}
