@@ -1,14 +1,9 @@
 // Draws a trace in braille characters, each of which is two dots wide and four tall. A column of
 // dots spans all the samples that it stands for, since taking one sample in every few could miss an
 // onset.
+import ./braille { dot_bits, dots_per_row }
 import ./timeline { Window }
 import ./waveform { Amplitude, Trace, full_scale }
-
-const blank_braille = 0x2800
-const dots_per_row = 4
-
-// The bits of a braille character's left and right dots, from the top down.
-const dot_bits: [[u8; dots_per_row]; 2] = [[0x01, 0x02, 0x04, 0x40], [0x08, 0x10, 0x20, 0x80]]
 
 // A vertical line of dots.
 data Stroke { low: Amplitude, high: Amplitude }
@@ -24,7 +19,7 @@ pub fn column_glyphs(trace: Trace, window: Window, column: Size, rows: Size) -> 
     }
   }
 
-  cells.map(bits => if bits == 0 { none } else { Char.of(blank_braille + u32(bits)) })
+  cells.map(bits => braille.glyph(bits))
 }
 
 // Counts from the top. The bottom dot isn't used, so that zero has a row of its own in the middle.
