@@ -57,8 +57,8 @@ None.
   grades and widths. It's drawn at its radius to the meter, and not at the rounded figure. A radius
   of 0 has its figures, and draws nothing.
 - A circle never hides a place that fits (rule 3). Where it crosses a cell that holds one, the whole
-  cell is solid and the line is cut out of it, as a station is. There the selected station's line is
-  the darker one, since that's what stands out.
+  cell is solid and the line is cut out of it, as a station is. If the line is the selected
+  station's, that cell is white.
 - A cell has one brightness, so all the lines in it are bright if the selected station's is there.
 - The bottom row names `g`, `a`, `t` and `c` once all four fit, which is from 111 columns.
 - Marks that share a column have one line, and their letters stand side by side. The

@@ -23,6 +23,7 @@ pub type Action =
   | toggle_aside
   | toggle_station
   | toggle_answer
+  | toggle_circles
   | next_quake
 
 pub type App {
@@ -33,6 +34,7 @@ pub type App {
   pub readonly picks: List<Pick> = [],
   pub readonly fit: Fit,
   pub readonly is_revealed: Bool = false,
+  pub readonly shows_circles: Bool = false,
   quake: Quake,
 }
   // The fit is what a search that's given nothing but the picks in use finds.
@@ -224,7 +226,8 @@ pub fn App.apply(edit self, action: Action, columns: Columns) {
     :toggle_aside => @toggle_nearest_aside(columns)
     :toggle_station => @toggle_station()
     :toggle_answer => @is_revealed = not @is_revealed
-    :next_quake => self = App(quake.after(@number))
+    :toggle_circles => @shows_circles = not @shows_circles
+    :next_quake => self = App { ..App(quake.after(@number)), shows_circles: @shows_circles }
   }
 }
 

@@ -33,4 +33,5 @@ pub const bindings = [
   Binding { keys: [:char('a')], action: :toggle_aside },
   Binding { keys: [:char('A')], action: :toggle_station },
   Binding { keys: [:char('r')], action: :toggle_answer },
+  Binding { keys: [:char('c')], action: :toggle_circles },
 ]

@@ -2,9 +2,11 @@
 // above the other.
 import extra/tui { Color, Frame, Style }
 import ./app { App }
+import ./braille { dot_bits, dots_per_column, dots_per_row }
 import ./doubt
 import ./earth { Km, Place, map_km }
 import ./locate { Fit }
+import ./network { station_count }
 import ./theme
 
 // The places that fit are solid blocks and the near misses are dotted, so both show without color.
@@ -47,6 +49,8 @@ pub fn draw(edit frame: Frame, app: App, is_trusted: Bool) {
       draw_cell(edit frame, column, row, upper, lower)
     }
   }
+
+  if app.shows_circles { draw_circles(edit frame, app, shades) }
 
   for index, station in app.stations() {
     glyph = if app.is_in_use(index) { "▲" } else { "△" }
@@ -165,8 +169,12 @@ fn least_misfit_in(fit: Fit, easts: (Int, Int), norths: (Int, Int)) -> Int {
   least
 }
 
+fn better_of(one: Shade, other: Shade) -> Shade {
+  if Int(one) <= Int(other) { one } else { other }
+}
+
 fn draw_cell(edit frame: Frame, column: Int, row: Int, upper: Shade, lower: Shade) {
-  better = if Int(upper) <= Int(lower) { upper } else { lower }
+  better = better_of(upper, lower)
   (glyph, style) = match (upper, lower) {
     (:plausible, :plausible) => ("█", Style { color: upper.color, background: upper.color })
     (:plausible, _) => ("▀", Style { color: upper.color, background: lower.color })
@@ -175,6 +183,45 @@ fn draw_cell(edit frame: Frame, column: Int, row: Int, upper: Shade, lower: Shad
   }
 
   frame.put(column, row, glyph, style)
+}
+
+// What the circles put in one cell. It has the dots of them all, so that none breaks another.
+data Arcs { bits: u8 = 0, has_selected: Bool = false }
+
+fn draw_circles(edit frame: Frame, app: App, shades: [List<Shade>]) {
+  dots_per_side = frame.columns * dots_per_column
+  var cells = Map<(Int, Int), Arcs>()
+  for station in 0..station_count {
+    circle = app.circle(station) else continue
+    for dot in circle.dots(dots_per_side) {
+      down = dots_per_side - 1 - dot.y
+      edit arcs = cells.get_or_insert((dot.x / dots_per_column, down / dots_per_row), Arcs {})
+      arcs.bits |= dot_bits[dot.x % dots_per_column][down % dots_per_row]
+      if station == app.selected { arcs.has_selected = true }
+    }
+  }
+
+  for (column, row), arcs in cells {
+    glyph = braille.glyph(arcs.bits) else panic("a cell is listed only if it has a dot")
+    (upper, lower) = halves(shades, column, row)
+    frame.put(column, row, "{glyph}", arc_style(better_of(upper, lower), arcs.has_selected))
+  }
+}
+
+// Like a marker, a line is cut out of a plausible cell, so that it doesn't hide the fit. A pale
+// line would be lost on the near misses' light shade, so any but the selected one is dark there.
+fn arc_style(shade: Shade, is_selected: Bool) -> Style {
+  match (shade, is_selected) {
+    (:plausible, true) => theme.badge(theme.bright.color)
+    (:plausible, false) => Style {
+      color: shade.color,
+      background: theme.faint.color,
+      reverse: true,
+    }
+    (_, true) => Style { ..theme.bright, background: shade.color }
+    (:close, false) => Style { color: theme.faint.color, background: shade.color, dim: true }
+    (_, false) => Style { color: theme.plain.color, background: shade.color, dim: true }
+  }
 }
 
 // A marker on a plausible cell is cut out of a solid block, so that it doesn't hide the fit.
@@ -187,7 +234,7 @@ fn put_marker(
   is_underlined: Bool = false,
 ) {
   (upper, lower) = halves(shades, column, row)
-  better = if Int(upper) <= Int(lower) { upper } else { lower }
+  better = better_of(upper, lower)
   style = if better is :plausible {
     theme.badge(better.color)
   } else {

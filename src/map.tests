@@ -1,7 +1,8 @@
 import ./app { Action }
+import ./circle { Dot }
 import ./perfect
 import ./quake { Quake, QuakeNumber }
-import ./scene { Cell, Scene, Shot }
+import ./scene { Scene, Shot }
 
 type Rows = Int where 14 <= it <= 130
 type PickCount = Int where 1 <= it <= 10
@@ -79,12 +80,6 @@ test "every plausible place is solid on the map, at any size" (
   }
 }
 
-// The cells inside the map's border.
-fn chart_of(shot: Shot) -> List<List<Cell>> {
-  rows = shot.layout.map_rows
-  shot.panel()[1..=rows].map(row => copy row[1..=2 * rows])
-}
-
 // What should be marked, by column and row. A later marker covers an earlier one.
 fn wanted_markers(shot: Shot) -> Map<(Int, Int), Char> {
   rows = shot.layout.map_rows
@@ -113,9 +108,13 @@ fn wanted_markers(shot: Shot) -> Map<(Int, Int), Char> {
 fn expect_markers(scene: Scene) {
   shot = scene.shoot()
   var markers = Map<(Int, Int), Char>()
-  for row, cells in chart_of(shot) {
+  for row, cells in shot.chart() {
     for column, cell in cells {
-      if cell.char is not ' ' | '·' | '█' | '▀' | '▄' { markers[(column, row)] = cell.char }
+      is_circle = scene.shows_circles and cell.has_dots()
+      if not is_circle and cell.char is not ' ' | '·' | '█' | '▀' | '▄' {
+        markers[(column, row)] = cell.char
+      }
+
       expect cell.style.underline == (cell.char == "12345".char_list()[scene.selected])
     }
   }
@@ -151,16 +150,101 @@ test "half a cell is solid just if a place in it fits" (scene: Scene) {
   shot = scene.shoot_with(scene.picks().first_items(each(3, 10)))
   side = 2 * shot.layout.map_rows
   fitting = pixels_that_fit(shot.app.fit, side)
-  for row, cells in chart_of(shot) {
+  for row, cells in shot.chart() {
     for column, cell in cells {
       (upper, lower) = (fitting[side - 1 - 2 * row][column], fitting[side - 2 - 2 * row][column])
       match cell.char {
         '+' | '?' | '★' => expect cell.style.reverse
         '▲' | '△' | '1'..='5' => expect cell.style.reverse == (upper or lower)
+        _ if cell.has_dots() => expect cell.style.reverse == (upper or lower)
         else => expect (cell.char is '█' | '▀', cell.char is '█' | '▄') == (upper, lower)
       }
 
       if cell.char is '█' | '▀' | '▄' { expect cell.style.color == theme.plausible }
     }
   }
+}
+
+// The dots in a cell of the map, which has this many rows.
+fn dots_in(char: Char, column: Int, row: Int, rows: Int) -> Set<Dot> {
+  var dots = Set<Dot>()
+  if Int(char) is not 0x2801..=0x28ff { return dots }
+  for bit, (x, down) in [(0, 0), (0, 1), (0, 2), (1, 0), (1, 1), (1, 2), (0, 3), (1, 3)] {
+    if (Int(char) & (1 << bit)) != 0 {
+      dots.add(Dot { x: 2 * column + x, y: 4 * (rows - row) - 1 - down })
+    }
+  }
+
+  dots
+}
+
+// The dots of a station's circle, once they're checked against a plain model of its radius.
+fn checked_dots(shot: Shot, station: Int) -> Set<Dot> {
+  expect (shot.app.circle(station) is none) == (shot.wanted_circle(station) is none)
+  (_, radius_km) = shot.wanted_circle(station) else return Set()
+  (center, side) = (shot.quake.stations[station], 4 * shot.layout.map_rows)
+  dots = shot.app.circle(station)?.dots(side) else panic("it has a circle")
+  dot_km = 200.0 / F64(side)
+  for dot in dots {
+    (east, north) = ((F64(dot.x) + 0.5) * dot_km, (F64(dot.y) + 0.5) * dot_km)
+    distance_km = (east - F64(center.east)).hypot(north - F64(center.north))
+    expect (distance_km - radius_km).abs() < 0.51 * dot_km
+  }
+
+  Set.of(dots)
+}
+
+test "every dot of every circle shows unless a marker covers it, and the selected one is bright" (
+  scene: Scene,
+) {
+  shot = Scene { ..scene, aside: each(scene.aside, none), shows_circles: true }.shoot()
+  (markers, rows) = (wanted_markers(shot), shot.layout.map_rows)
+  circles = List.filled_by(5, station => checked_dots(shot, station))
+  for row, cells in shot.chart() {
+    for column, cell in cells {
+      if markers.get((column, row)) is some(marker) {
+        expect cell.char == marker
+        continue
+      }
+
+      here = dots_in('⣿', column, row, rows)
+      wanted = here.filter(dot => circles.any(dots => dots.has(dot)))
+      expect dots_in(cell.char, column, row, rows) == wanted
+      if not cell.has_dots() { continue }
+
+      // Bold and dim tell the lines apart on a terminal with no color.
+      is_selected = circles[scene.selected].has_any(here)
+      expect cell.style.bold == is_selected and cell.style.color != cell.style.background
+      expect cell.style.dim == not (is_selected or cell.style.reverse)
+      expect (cell.style.color == theme.bright.color) == is_selected
+    }
+  }
+}
+
+test "the circles change nothing on the screen but the cells of the map that they cross" (
+  scene: Scene,
+) {
+  hidden = Scene { ..scene, aside: each(scene.aside, none), shows_circles: false }.shoot()
+  var exercise = copy hidden.app
+  exercise.apply(:toggle_circles, 40)
+  var shown = scene.shoot_app(exercise)
+  left = scene.columns - 1 - 2 * shown.layout.map_rows
+  for row, cells in shown.chart() {
+    for column, cell in cells {
+      under = hidden.cells[2 + row][left + column]
+      expect not under.has_dots()
+      if not cell.has_dots() { continue }
+
+      // The shading shows around the line.
+      if under.char is '█' | '▀' | '▄' {
+        expect cell.style.reverse and (cell.style.bold or cell.style.color == theme.plausible)
+      } else {
+        expect not cell.style.reverse and cell.style.background == under.style.background
+      }
+
+      shown.cells[2 + row][left + column] = under
+    }
+  }
+
+  expect shown.cells == hidden.cells
 }

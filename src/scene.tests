@@ -38,6 +38,7 @@ pub data Scene {
   cursor: (Phase, i8) = (:p, 0),
   zooms: Zooms = 0,
   is_revealed: Bool = false,
+  shows_circles: Bool = false,
   columns: Columns = 80,
   rows: Rows = 24,
 }
@@ -64,6 +65,8 @@ pub fn Scene.picks(self) -> List<Pick> {
 
 pub data Cell { char: Char, style: Style }
 
+pub fn Cell.has_dots(self) -> Bool { Int(@char) is 0x2801..=0x28ff }
+
 // A whole screen, with the exercise that it shows and the truth behind that.
 pub data Shot { app: App, quake: Quake, layout: Layout, cells: List<List<Cell>> }
 
@@ -78,6 +81,7 @@ pub fn Scene.shoot_with(self, picks: [Pick]) -> Shot {
   exercise.apply(:move_to(moved(arrival.sample, @cursor.1)), 40)
   for _ in 0..@zooms { exercise.apply(:zoom(:closer), 40) }
   if @is_revealed { exercise.apply(:toggle_answer, 40) }
+  if @shows_circles { exercise.apply(:toggle_circles, 40) }
   @shoot_app(exercise)
 }
 
@@ -172,4 +176,10 @@ pub fn Ruler.columns_to(self, sample: Sample) -> Int {
 // The banner, the map in its border and then the lines below it.
 pub fn Shot.panel(self) -> List<List<Cell>> {
   @cells[1..@cells.size - 1].map(row => copy row[row.size - 2 * @layout.map_rows - 2..])
+}
+
+// The cells inside the map's border.
+pub fn Shot.chart(self) -> List<List<Cell>> {
+  rows = @layout.map_rows
+  @panel()[1..=rows].map(row => copy row[1..=2 * rows])
 }

@@ -76,6 +76,7 @@ test "every key in the README does what it says there" {
     ("a", Action.toggle_aside),
     ("A", Action.toggle_station),
     ("r", Action.toggle_answer),
+    ("c", Action.toggle_circles),
   )
 
   // From here, each of those actions leads somewhere else.
@@ -569,7 +570,7 @@ test "no key changes the exercise while the table is open, and t, Esc or q close
   var player = Player.with_two_picks()
   (closed, app) = (player.press("").runs(), player.screen.app)
   open = player.press("t").runs()
-  for typed in "x r n y g a A p s 1 j l L + - 0 ? \t \r \x7f {up} {left} {home}".split(' ') {
+  for typed in "x r n y c g a A p s 1 j l L + - 0 ? \t \r \x7f {up} {left} {home}".split(' ') {
     expect player.press(typed).runs() == open and player.screen.app == app
   }
 
@@ -616,6 +617,11 @@ test "the figures follow the picks, down to a radius of 0, and go when S isn't a
 test "the largest figures fit beside the trace" {
   var player = Player.with_times([(0, 7998)])
   expect player.shot("").figures(0) == "S-P 79.98 s radius 672 km"
+}
+
+test "the circles start hidden, and that choice carries over to the next quake" {
+  expect not app_after(each("", "n", "cc", "cnc", "ccn")).shows_circles
+  expect app_after(each("c", "cn", "cnn", "cpny", "cprn")).shows_circles
 }
 
 test "r reveals the true location and arrival times, and hides them again" {
