@@ -619,6 +619,101 @@ test "the largest figures fit beside the trace" {
   expect player.shot("").figures(0) == "S-P 79.98 s radius 672 km"
 }
 
+// The map's cell for a place at 80 by 24, or one that's some columns and rows from that.
+fn cell_at(shot: Shot, east: Int, north: Int, step: (Int, Int) = (0, 0)) -> Cell {
+  shot.chart()[13 - north * 14 / 200 + step.1][east * 28 / 200 + step.0]
+}
+
+fn has_circles(shot: Shot) -> Bool { shot.chart().any(row => row.any(cell => cell.has_dots())) }
+
+fn has_bright_line(cells: [Cell]) -> Bool { cells.any(cell => cell.has_dots() and cell.style.bold) }
+
+// Whether the selected station's circle leads up to this place's cell.
+fn is_bright_around(shot: Shot, east: Int, north: Int) -> Bool {
+  [-1, 0, 1].any(across => [-1, 0, 1].any(below => {
+    cell = cell_at(shot, east, north, (across, below))
+    cell.has_dots() and cell.style.bold
+  }))
+}
+
+test "c draws five circles that meet at the estimate, and takes them away again" {
+  var player = Player.with_times(the_ten)
+  before = player.press("").runs()
+  expect not has_circles(player.shot(""))
+  player.sees("c", ["LOCATED", "+ 53 km E, 136 km N", "▲1", "▲2", "▲3", "▲4", "▲5"])
+  for station in 1..=5 {
+    shot = player.shot("{station}")
+    expect cell_at(shot, 53, 136).char == '+' and is_bright_around(shot, 53, 136)
+  }
+
+  expect player.press("c").runs() == before
+}
+
+test "a circle is drawn as far as the map's edge, and no further" {
+  var player = Player.with_times(the_ten)
+  (hidden, first) = (player.shot("1").panel(), player.shot("c"))
+  for row in [0, 13] { expect has_bright_line(first.chart()[row]) }
+  for row, cells in first.panel() {
+    expect cells[0] == hidden[row][0] and cells[29] == hidden[row][29]
+    if row is not 1..=14 { expect cells == hidden[row] }
+  }
+
+  third = player.shot("3")
+  for cell in [cell_at(third, 112, 104), cell_at(third, 74, 66)] {
+    expect cell.has_dots() and cell.style.bold
+  }
+}
+
+test "a circle goes while one of its picks is aside, and takes no notice of grades" {
+  var player = Player.with_times(the_ten)
+  shown = player.shot("c")
+  aside = player.shot("a")
+  expect aside.figures(4) == "" and has_circles(aside)
+  expect not aside.chart().any(row => has_bright_line(row))
+  for station in 1..=4 { expect is_bright_around(player.shot("{station}"), 53, 136) }
+
+  expect player.shot("5a").cells == shown.cells
+  poor = player.shot("gg")
+  expect poor.pick(4, :s)?.grade == :poor and poor.figures(4) == "S-P 12.54 s radius 105 km"
+  expect lines_of(poor) == lines_of(shown)
+}
+
+// The circles' dots, without the rest of the map.
+fn lines_of(shot: Shot) -> List<Text> {
+  shot.chart()
+    .map(row => row.map(cell => if cell.has_dots() { "{cell.char}" } else { " " }).join(""))
+}
+
+test "the reveal puts the star over the circles, and the table keeps c from hiding them" {
+  var player = Player.with_times(the_ten)
+  lines = lines_of(player.shot("c"))
+  revealed = player.shot("r")
+  expect cell_at(revealed, 53, 136).char == '★' and lines_of(revealed) == lines
+  expect not cell_at(revealed, 112, 104).style.bold
+  third = player.shot("3")
+  expect cell_at(third, 112, 104).style.bold and lines_of(third) == lines
+  expect player.shot("tct").cells == third.cells
+}
+
+test "c leaves the map as it was if there's no circle, or none of it is on the map" {
+  var player = each(Player(App(10)), Player.with_times([(0, 7998)]))
+  before = player.press("").runs()
+  expect player.press("c").runs() == before and player.screen.app.shows_circles
+}
+
+test "the next quake's circles show without another c, unless they're too small" {
+  var player = Player(App(10))
+  _ = player.press("cn" + closest_zoom)
+  _ = player.mark_times([(3392, 5458), (2160, 3346), (2842, 4514), (670, 792), (2348, 3668)])
+  player.sees("", ["quake 11", "+ 152 km E, 36 km N"])
+  for station in [1, 2, 3, 5] {
+    shot = player.shot("{station}")
+    expect cell_at(shot, 152, 36).char == '+' and is_bright_around(shot, 152, 36)
+  }
+
+  expect not player.shot("4").chart().any(row => has_bright_line(row))
+}
+
 test "the circles start hidden, and that choice carries over to the next quake" {
   expect not app_after(each("", "n", "cc", "cnc", "ccn")).shows_circles
   expect app_after(each("c", "cn", "cnn", "cpny", "cprn")).shows_circles
