@@ -12,16 +12,24 @@ import ./record { sample_ms }
 import ./review
 import ./theme
 
-const key_hints = [
-  ("↑↓", "station"),
-  ("←→", "cursor"),
-  ("+-", "zoom"),
-  ("p s", "pick"),
+// The extra ones are left out unless the bottom row has room for them all.
+data Hint { keys: Text, meaning: Text, is_extra: Bool = false }
 
-  ("r", "reveal"),
-  ("n", "new"),
-  ("?", "help"),
-  ("q", "quit"),
+const key_hints = [
+  Hint { keys: "↑↓", meaning: "station" },
+  Hint { keys: "←→", meaning: "cursor" },
+  Hint { keys: "+-", meaning: "zoom" },
+  Hint { keys: "p s", meaning: "pick" },
+
+  Hint { keys: "g", meaning: "grade", is_extra: true },
+  Hint { keys: "a", meaning: "aside", is_extra: true },
+  Hint { keys: "t", meaning: "table", is_extra: true },
+  Hint { keys: "c", meaning: "circles", is_extra: true },
+
+  Hint { keys: "r", meaning: "reveal" },
+  Hint { keys: "n", meaning: "new" },
+  Hint { keys: "?", meaning: "help" },
+  Hint { keys: "q", meaning: "quit" },
 ]
 
 pub type Dialog = help | table_of_picks | confirm_next_quake | confirm_quit
@@ -123,7 +131,7 @@ fn draw(edit frame: Frame, app: App, layout: Layout) {
   panel.draw(edit right, app, layout)
   frame.put_frame(frame.columns - right.columns, 1, right)
 
-  frame.put_row(0, frame.rows - 1, hints())
+  frame.put_row(0, frame.rows - 1, hints(frame.columns))
 }
 
 fn title(app: App, layout: Layout) -> List<Run> {
@@ -136,9 +144,10 @@ fn title(app: App, layout: Layout) -> List<Run> {
   ]
 }
 
-fn hints() -> List<Run> {
-  key_hints.flat_map(((key, meaning)) => [
-    Run { text: key, style: theme.bright },
-    Run { text: " {meaning}  ", style: theme.muted },
+fn hints(columns: Size) -> List<Run> {
+  has_room = key_hints.map(hint => "{hint.keys} {hint.meaning}").join("  ").char_count() <= columns
+  key_hints.filter(hint => has_room or not hint.is_extra).flat_map(hint => [
+    Run { text: hint.keys, style: theme.bright },
+    Run { text: " {hint.meaning}  ", style: theme.muted },
   ])
 }

@@ -819,8 +819,18 @@ test "the help fits the smallest terminal, and takes the keys until it's closed"
   expect screen.contains("g    grade it") and screen.contains("● ◐ ○   it's good, fair")
   expect screen.contains("a    set it aside") and screen.contains("×+0.12  it's aside")
   expect screen.contains("t    review your picks")
+  expect screen.contains("c    show or hide the circles") and screen.contains("station's circle")
+  expect screen.contains("S-P     S minus P, and its radius")
   expect not screen.contains("…")
   expect screen_after("?lpr" + each(escape, "?", "q", "\r")) == screen_after("")
+}
+
+test "the bottom row names g, a, t and c too, once there's room for them" {
+  (size, extra) = each(((80, 24), false), ((110, 24), false), ((111, 24), true), ((160, 48), true))
+  var player = Player(size: size)
+  more = if extra { "g grade  a aside  t table  c circles  " } else { "" }
+  expect player.press("").text().lines()[size.1 - 1]
+    == "↑↓ station  ←→ cursor  +- zoom  p s pick  {more}r reveal  n new  ? help  q quit"
 }
 
 test "no keys or sizes make the view panic" (steps: List<(u8, u8, u8)>) {
