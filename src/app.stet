@@ -1,6 +1,6 @@
 // The exercise in progress, and what the student can do to it. The screen sees the quake only
 // through this module.
-import ./circle { Circle }
+import ./circle { Circle, has_lag }
 import ./earth { Phase, Place, travel_ms }
 import ./locate { Fit, Pick, Source }
 import ./network { Network, StationIndex, station_count }
@@ -48,6 +48,7 @@ fn in_use(picks: [Pick]) -> List<Pick> { picks.filter(pick => not pick.is_aside)
 
 pub fn App.new(number: QuakeNumber) -> App {
   claim result.picks.is_empty() and not result.is_revealed and result.timeline.cursor == 0
+  claim not result.shows_circles
 
   App { number, fit: Fit([]), quake: Quake(number) }
 }
@@ -89,6 +90,20 @@ pub fn App.is_in_use(self, station: StationIndex) -> Bool {
 }
 
 pub fn App.circle(self, station: StationIndex) -> Circle? {
+  // A station has a circle just when both its picks are in use, and S is after P. The station's
+  // place and those two times then settle all of it.
+  claim if @pick(station, :p) is some(p)
+      and @pick(station, :s) is some(s)
+      and not p.is_aside
+      and not s.is_aside
+      and s.sample > p.sample {
+    result is some(circle)
+      and circle.center == @stations()[station]
+      and has_lag(circle, s.sample - p.sample)
+  } else {
+    result is none
+  }
+
   Circle.of_picks(try @pick(station, :p), try @pick(station, :s))
 }
 
@@ -212,6 +227,14 @@ pub fn App.apply(edit self, action: Action, columns: Columns) {
 
   // The answer shows only when it's asked for.
   claim if @is_revealed and not old @is_revealed { action is :toggle_answer }
+
+  // Showing or hiding the circles changes nothing else, and nothing else shows or hides them, not
+  // even going on to the next quake.
+  claim if action is :toggle_circles {
+    identical(self, App { ..old self, shows_circles: not old @shows_circles })
+  } else {
+    @shows_circles == old @shows_circles
+  }
 
   match action {
     :select(station) => @selected = station

@@ -19,7 +19,25 @@ pub fn Circle.of_picks(p: Pick, s: Pick) -> Circle? {
   Circle { center: p.station, lag_ms, radius_m }
 }
 
-pub fn Circle.radius_km(self) -> Int { (@radius_m + 500) / 1000 }
+pub fn Circle.radius_km(self) -> Int {
+  // It's the nearest kilometer to any distance that rounds down to this many meters.
+  claim if @radius_m >= 0 {
+    1000 * result - 500 <= @radius_m and @radius_m + 1 <= 1000 * result + 500
+  }
+
+  (@radius_m + 500) / 1000
+}
+
+// Whether the circle is right for an S that's this many samples after the P. A sample is 20 ms, and
+// so 168 m of path. The figures are written out, so that a slip in a constant can't pass.
+pub spec fn has_lag(circle: Circle, samples: Int) -> Bool {
+  squared_m = max(168 * samples * 168 * samples - 10_000 * 10_000, 0)
+  circle.lag_ms == 20 * samples
+    and circle.radius_m >= 0
+    and circle.radius_m * circle.radius_m
+      <= squared_m
+      < (circle.radius_m + 1) * (circle.radius_m + 1)
+}
 
 // A dot of the map, counted from its southwest corner.
 pub data Dot { x: Int, y: Int }
@@ -28,13 +46,18 @@ pub data Dot { x: Int, y: Int }
 // circle crosses the middle of a row or a column of them, which makes a thin line with no gaps. A
 // dot may be listed more than once.
 pub fn Circle.dots(self, side: Size) -> List<Dot> {
+  claim if @radius_m == 0 { result.is_empty() }
+  claim every dot in result { 0 <= dot.x < side and 0 <= dot.y < side }
+
   var dots = List<Dot>()
   if @radius_m == 0 { return dots }
   (east_m, north_m) = (@center.east * 1000, @center.north * 1000)
   for line in 0..side {
+    invariant every dot in dots { 0 <= dot.x < side and 0 <= dot.y < side }
+
     middle_m = (2 * line + 1) * map_m / (2 * side)
-    for y in @crossings(middle_m - east_m, north_m, side) { dots.push(Dot { x: line, y }) }
-    for x in @crossings(middle_m - north_m, east_m, side) { dots.push(Dot { x, y: line }) }
+    dots += @crossings(middle_m - east_m, north_m, side).map(y => Dot { x: line, y })
+    dots += @crossings(middle_m - north_m, east_m, side).map(x => Dot { x, y: line })
   }
 
   dots
@@ -43,6 +66,10 @@ pub fn Circle.dots(self, side: Size) -> List<Dot> {
 // Which dots of a line the circle crosses it at. The line passes `offset_m` from the center, and is
 // nearest to it at `nearest_m` along its length.
 fn Circle.crossings(self, offset_m: Int, nearest_m: Int, side: Size) -> List<Int> {
+  claim if side > 0 {
+    every at in result { 0 <= at < side }
+  }
+
   if offset_m.abs() > @radius_m { return [] }
   half_chord_m = (@radius_m * @radius_m - offset_m * offset_m).isqrt()
   [nearest_m - half_chord_m, nearest_m + half_chord_m]
