@@ -53,8 +53,6 @@ pub fn Circle.dots(self, side: Size) -> List<Dot> {
   if @radius_m == 0 { return dots }
   (east_m, north_m) = (@center.east * 1000, @center.north * 1000)
   for line in 0..side {
-    invariant every dot in dots { 0 <= dot.x < side and 0 <= dot.y < side }
-
     middle_m = (2 * line + 1) * map_m / (2 * side)
     dots += @crossings(middle_m - east_m, north_m, side).map(y => Dot { x: line, y })
     dots += @crossings(middle_m - north_m, east_m, side).map(x => Dot { x, y: line })

@@ -12,12 +12,22 @@ const patience = 60s
 // in a line.
 const arrivals = [(302, 451), (222, 315), (158, 205), (168, 222), (268, 393)]
 
-// Plays the program's output on `screen`, which is a terminal emulator, until that shows `text`.
 fn wait_for(terminal: net.Conn, edit screen: tui.Pane, text: Str) {
-  while not screen.frame(0).text().contains(text) {
+  wait_until(terminal, edit screen, text, shown => shown.contains(text))
+}
+
+// Plays the program's output on `screen`, which is a terminal emulator, until that's as wanted.
+fn wait_until(terminal: net.Conn, edit screen: tui.Pane, what: Str, is_wanted: fn(Str) -> Bool) {
+  while not is_wanted(screen.frame(0).text()) {
     output = tasks.limit_waits(patience, () => terminal.next()) catch _ { none }
-    _ = screen.push(output else panic("it didn't show {text}, but {screen.frame(0).text()}"))
+    _ = screen.push(output else panic("it didn't show {what}, but {screen.frame(0).text()}"))
   }
+}
+
+// Whether a circle crosses the map's top row, which is between the last two bars of the third line.
+fn has_circle_at_top(shown: Str) -> Bool {
+  [top_row, _] = shown.lines()[2].split_text("│").list().last_items(2) else return false
+  top_row.char_list().any(char => Int(char) is 0x2801..=0x28ff)
 }
 
 // The keys that go to the record's start, slide this many columns and make a pick.
@@ -51,6 +61,14 @@ fn play(columns: u16, rows: u16) {
   }
 
   wait_for(terminal, edit screen, "LOCATED")
+  wait_for(terminal, edit screen, " 12.50 s")
+  wait_for(terminal, edit screen, " 105 km")
+
+  // Station 1's circle leaves the map at the top. The circles stay on for the rest of the exercise.
+  wait_until(terminal, edit screen, "a map with no circles", shown => not has_circle_at_top(shown))
+  terminal.add("c".bytes)
+  wait_until(terminal, edit screen, "a circle", has_circle_at_top)
+
   terminal.add("r".bytes)
   wait_for(terminal, edit screen, "★ 53 km E, 136 km N")
   wait_for(terminal, edit screen, "origin 9.19 s, 0 km away")
