@@ -52,3 +52,37 @@ above follow the half-width rule in NOTES.md, which the owner gave, so the owner
   the terminal under each dialog, Ctrl-Z, a hangup, bad arguments and the largest quake number.
 - No color and 16 colors, read as styles and not seen. With the circles on, a key takes 1 ms at 80
   by 24, and about 90 ms at 1000 by 300.
+
+## 2027-01-06, second review, at efa39c0
+No new bug. The code hasn't changed, so the bug above is still open.
+
+### Known gaps, for the owner to decide
+All were seen on the built program, at 80 by 24. Picks were marked at 0.02 s a column.
+
+- **One wrong pick in nine can be LOCATED at the mirror image, 100 km off.** That's a worse case of
+  the first gap above, in the kind of exercise that README.md suggests. In quake 6691, mark stations
+  1 to 4 at 10.74 and 16.82, 13.66 and 21.84, 20.48 and 33.54, and 28.10 and 46.60, which are right.
+  Mistake station 5's S, at 25.50, for its P. It's LOCATED "within 6 km" of 28 km E, 44 km N, with
+  no residual over 0.19 s. The truth is at 27 km E, 144 km N. In a separate model of quakes 1 to
+  9999, that slip is LOCATED with the truth ruled out in about 460, and over 50 km off in about 60.
+- **A mirror image that's off the map raises no doubt.** In quake 272, mark stations 1, 3 and 5,
+  which stand nearly in a line, at 24.22 and 38.26, 19.02 and 29.34, and 22.76 and 35.74. It says
+  "Every place that fits is within 6 km", though a place 49 km west of the map matches each pick to
+  0.1 s. The estimate is right, but nothing tells the student that every quake is on the map.
+- **A `★` can be a column from its jump, or from its time.** In quake 183, press `4` and `r`. The
+  true P, 27.98, is marked in the column from 26 to 28 s, and the trace jumps only in the next.
+  Rule 5 in NOTES.md says "in the column where it happens", but the wave takes a sample or two to
+  rise. In quake 8, zoomed right in, station 5's "★ true 39.30" is drawn at 39.32, since the claim
+  rounds a mark up to the next sample. So a pick with an error of +0.00 is beside its `★`.
+
+### Tried, with nothing found
+- Every trace of quakes 1 to 9999, rounded to the dots of 2 to 12 rows. Each P rises above all the
+  noise before it, and each S above the P's tail and the P itself.
+- In the model, eight or ten picks at the starts of the right columns, at six widths from 0.50 to
+  2.00 s, on the same quakes. None is LOCATED with the truth ruled out.
+- Keys as the Linux console, rxvt and Konsole send them, Alt and Ctrl keys, letters outside ASCII,
+  and Enter and Tab in the questions. Arrow keys split by 40 ms still work. Split by 80 ms, they're
+  read as Esc and letters, so ↑ acts as `A`.
+- Six values of TERM, none at all, and no terminal.
+- 12,000 random keys over 400 quakes, with bursts of resizes. Memory was about 8 MB at most, in
+  four readings. In tmux, at six sizes, the screen after 300 keys matched a full repaint.
