@@ -378,6 +378,45 @@ test "six picks in the right columns never rule out the truth, at any zoom" (
   }
 }
 
+// Whether the map at 80 by 24 is solid at this place, in a cell that has no marker.
+fn is_solid_at(shot: Shot, place: Place) -> Bool {
+  half = if (place.north * 28 / 200) % 2 == 1 { '▀' } else { '▄' }
+  ['█', half].has(cell_at(shot, place.east, place.north).char)
+}
+
+test "picks at both ends of the right columns leave the truth fitting, at any grade" {
+  var player = Player(App(7809))
+  _ = player.press("1" + right.repeat(7) + "p" + right.repeat(4) + "s")
+  _ = player.press("2" + end + left.repeat(37) + "p" + right + "s")
+  _ = player.press("3" + home + right.repeat(8) + "p" + right.repeat(5) + "s")
+  picks = player.screen.app.picks
+  expect picks.map(pick => 2 * pick.sample) == [1400, 2200, 598, 798, 1600, 2600]
+
+  wanted = ["UNSURE: FAR PLACES FIT TOO", "up to 44 km", "? 44 km E, 74 km N", "origin 3.73 s"]
+  truth = Place { east: 28, north: 66 }
+  player.sees("", wanted)
+  expect Quake(7809).source.epicenter == truth and is_solid_at(player.shot(""), truth)
+
+  for at, pick in picks {
+    player.screen.app.apply(:move_to(pick.sample), 40)
+    _ = player.press("{at / 2 + 1}gg")
+  }
+
+  expect player.press("").text().count("○") == 6
+  player.sees("", wanted)
+  expect is_solid_at(player.shot(""), truth)
+}
+
+test "so do picks at both ends of columns that are a second wide" {
+  var player = Player(App(6884))
+  player.sees("+", ["1.00 s a column"])
+  _ = player.mark_times([(2500, 3998), (1800, 2798), (2900, 4698)])
+  player.sees("", ["UNSURE: FAR PLACES FIT TOO", "up to 16 km", "? 111 km E, 165 km N"])
+
+  truth = Place { east: 109, north: 150 }
+  expect Quake(6884).source.epicenter == truth and is_solid_at(player.shot(""), truth)
+}
+
 test "an S that isn't after its P is never LOCATED, however well the picks fit" {
   var player = Player(App(11))
   _ = player.press(closest_zoom)
