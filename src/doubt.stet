@@ -1,6 +1,6 @@
 // How far a fit can be trusted. Like the fit, this follows from the picks alone.
-import ./earth { Place, map_km }
-import ./locate { Fit, Pick, half_width, quarters_per_ms, squared_error }
+import ./earth { Place, map_km, travel_ms }
+import ./locate { Fit, Pick, Source, half_width, quarters_per_ms, squared_error }
 import ./record { sample_ms }
 
 pub const min_picks = 4
@@ -120,6 +120,21 @@ pub proof fn widths_only_add_doubt(fit: Fit, place: Place) {
   claim fits(fit, place)
   claim if is_pinned_down(fit) {
     place.squared_distance(fit.best.epicenter) <= 10 * 10 and is_inland(place)
+  }
+}
+
+// A student who marks each arrival to within the pick's width never has the true place ruled out,
+// wherever and whenever the quake was.
+pub proof fn truth_fits(fit: Fit, truth: Source) {
+  require every pick in fit.picks {
+    (
+      20 * pick.sample - truth.origin_ms - travel_ms(truth.epicenter, pick.station, pick.phase)
+    ).abs() <= 20 * pick.width
+  }
+
+  claim fits(fit, truth.epicenter)
+  claim if is_pinned_down(fit) {
+    truth.epicenter.squared_distance(fit.best.epicenter) <= 10 * 10
   }
 }
 

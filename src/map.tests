@@ -1,5 +1,6 @@
 import ./app { Action }
 import ./circle { Dot }
+import ./locate { Pick }
 import ./perfect
 import ./quake { Quake, QuakeNumber }
 import ./scene { Scene, Shot }
@@ -163,6 +164,36 @@ test "half a cell is solid just if a place in it fits" (scene: Scene) {
       if cell.char is '█' | '▀' | '▄' { expect cell.style.color == theme.plausible }
     }
   }
+}
+
+// Where a pick is, among the samples that are within its width of the true arrival.
+type Slip = earliest | latest | between(u8)
+
+test "the true place is solid whenever each pick is within its width of its arrival" (
+  scene: Scene,
+  slips: [Slip; 10],
+) {
+  truth = Quake(scene.number).source
+  var picks = scene.picks().first_items(each(6, 10)).map(pick => Pick { ..pick, is_aside: false })
+  if picks.is_empty() { return }
+  for at, edit pick in picks {
+    true_ms = truth.arrival_ms(pick.station, pick.phase)
+    (first, last) = (max(true_ms.ceil_div(20) - pick.width, 0), true_ms / 20 + pick.width)
+    pick.sample = match slips[at] {
+      :earliest => first
+      :latest => last
+      :between(share) => first + (last - first) * Int(share) / 255
+    }
+  }
+
+  shot = scene.shoot_with(picks)
+  expect doubt.is_plausible(shot.app.fit, truth.epicenter)
+
+  rows = shot.layout.map_rows
+  Place { east, north } = truth.epicenter
+  cell = shot.chart()[rows - 1 - north * rows / 200][east * rows / 100]
+  half = if (north * rows / 100) % 2 == 1 { '▀' } else { '▄' }
+  expect cell.style.reverse or ['█', half].has(cell.char)
 }
 
 // The dots in a cell of the map, which has this many rows.
