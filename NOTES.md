@@ -23,6 +23,7 @@ None.
    are just what they'd be if I had erased it. Bringing it back restores them.
 9. A circle and its figures come from that station's place and its two picks alone.
 10. `c` changes no pick, estimate, prediction or banner.
+11. If each pick in use is within its width of its true arrival, the true place fits.
 
 ## Other rules that a user would notice
 - A pick that's aside keeps its time, width, grade and line, and `x` and `g` still reach it. The
@@ -44,6 +45,9 @@ None.
   gives the estimate, the scatter and the shading. A place fits if its sum is within six variances of
   the best (a 95% region). For that, a good pick is taken to be good to the largest of 0.3 s, the
   scatter, and half of each pick's width divided by its factor.
+- A place also fits if, at some one origin time, every pick in use is at most its own width from the
+  arrival that the place gives, early or late, whatever its grade. The shading, the banner and the
+  distance in the advice treat both kinds of place alike.
 - A pick that's wider than 0.6 s is coarse, whatever its grade. While far places fit and there's a
   coarse pick, the advice gives the distance, and says to zoom in and mark the flagged picks again.
 - Picks that scatter by more than 0.6 s are reported as disagreeing, however wide they are. A fit

@@ -1,6 +1,6 @@
 // How far a fit can be trusted. Like the fit, this follows from the picks alone.
 import ./earth { Place, map_km, travel_ms }
-import ./locate { Fit, Pick, Source, half_width, quarters_per_ms, squared_error }
+import ./locate { Fit, Pick, Source, half_width, is_within_widths, quarters_per_ms, squared_error }
 import ./record { sample_ms }
 
 pub const min_picks = 4
@@ -36,16 +36,18 @@ pub fn scatter(fit: Fit) -> Int {
   fit.least_misfit() / (misfit_per_square_ms * max(fit.picks.size - unknowns, 1))
 }
 
-// How much worse than the best a place may fit, and still be plausible.
+// How far over the best a place's sum of squares may be, and still be low enough to fit.
 pub fn tolerance(fit: Fit) -> Int {
   error = max(quarters_per_ms * pick_error_ms, fit.greatest_half_width)
   confidence_factor * max(misfit_per_square_ms * scatter(fit), error * error)
 }
 
+// The sum of squares alone isn't enough. Picks that are each nearly a width off, some early and
+// some late, can agree closely on the wrong place.
 pub fn is_plausible(fit: Fit, place: Place) -> Bool {
   claim result == fits(fit, place)
 
-  fit.misfit(place) - fit.least_misfit() <= tolerance(fit)
+  fit.misfit(place) - fit.least_misfit() <= tolerance(fit) or fit.matches_widths(place)
 }
 
 // Whether the pick is so wide that it's less sure than a good pick is taken to be.
@@ -71,9 +73,13 @@ spec fn variance(fit: Fit) -> Int { fit.least_misfit() / (16 * max(fit.picks.siz
 
 spec fn widest(fit: Fit) -> Int { fit.picks.map(pick => half_width(pick)).max() else 0 }
 
+spec fn sum_limit(fit: Fit) -> Int {
+  fit.least_misfit() + 6 * max(16 * max(variance(fit), 300 * 300), widest(fit) * widest(fit))
+}
+
 pub spec fn fits(fit: Fit, place: Place) -> Bool {
-  fit.misfit(place)
-    <= fit.least_misfit() + 6 * max(16 * max(variance(fit), 300 * 300), widest(fit) * widest(fit))
+  fit.misfit(place) <= sum_limit(fit)
+    or any origin_ms: Int { is_within_widths(fit.picks, place, origin_ms) }
 }
 
 spec fn has_enough_picks(fit: Fit) -> Bool {
@@ -136,6 +142,8 @@ pub proof fn truth_fits(fit: Fit, truth: Source) {
   claim if is_pinned_down(fit) {
     truth.epicenter.squared_distance(fit.best.epicenter) <= 10 * 10
   }
+
+  prove is_within_widths(fit.picks, truth.epicenter, truth.origin_ms)
 }
 
 pub fn assess(fit: Fit) -> Assessment uses nothing {

@@ -23,8 +23,8 @@ pub const quarters_per_ms = 4
 
 fn Grade.discounted(self, ms: Int) -> Int { ms * (quarters_per_ms / @factor) }
 
-// `width` is what a column covered when the pick was marked. The search takes no notice of it.
-// Nor does it look at `is_aside`, since App doesn't give it a pick that's aside.
+// `width` is what a column covered when the pick was marked. It has no part in a misfit.
+// The search doesn't look at `is_aside`, since App doesn't give it a pick that's aside.
 pub data Pick {
   station: Place,
   phase: Phase,
@@ -79,6 +79,13 @@ pub spec fn half_width(pick: Pick) -> Int {
   }
 }
 
+// Whether each pick is at most its own width from its arrival, for a quake at this place and time.
+pub spec fn is_within_widths(picks: [Pick], epicenter: Place, origin_ms: Int) -> Bool {
+  every pick in picks {
+    (implied_origin(pick, epicenter) - origin_ms).abs() <= 20 * pick.width
+  }
+}
+
 spec fn implied_origin(pick: Pick, epicenter: Place) -> Int {
   pick.sample * sample_ms - travel_ms(epicenter, pick.station, pick.phase)
 }
@@ -91,9 +98,10 @@ pub type Fit {
   // Of any pick, or 0 if there are none. It's kept, since judging each place on the map needs it.
   pub readonly greatest_half_width: Int,
   misfits: List<Int>,
+  width_matches: List<Bool>,
 }
   claim @greatest_half_width == (@picks.map(pick => half_width(pick)).max() else 0)
-  claim @misfits.size == place_count
+  claim @misfits.size == place_count and @width_matches.size == place_count
   // The best source has the least misfit of any place.
   claim @misfits[index_of(@best.epicenter)]
     == squared_error(@picks, @best.epicenter, @best.origin_ms)
@@ -108,6 +116,10 @@ pub type Fit {
       @misfits[index_of(place)] == squared_error(@picks, place, origin_ms)
     }
   }
+  claim every place: Place {
+    @width_matches[index_of(place)]
+      == any origin_ms: Int { is_within_widths(@picks, place, origin_ms) }
+  }
 
 pub fn Fit.new(take picks: List<Pick>) -> Fit uses nothing {
   claim result.picks == old picks
@@ -117,13 +129,17 @@ pub fn Fit.new(take picks: List<Pick>) -> Fit uses nothing {
   epicenter = place_at(best_index)
   best = Source { epicenter, origin_ms: try_place(picks, epicenter).origin_ms }
   half_widths = picks.map(pick => pick.grade.discounted(pick.width * sample_ms / 2))
-  Fit { picks, best, greatest_half_width: half_widths.max() else 0, misfits }
+  width_matches = List.filled_by(place_count, index => has_common_origin(picks, place_at(index)))
+  Fit { picks, best, greatest_half_width: half_widths.max() else 0, misfits, width_matches }
 }
 
 // The squared error at the origin time that suits this place best.
 pub fn Fit.misfit(self, place: Place) -> Int { @misfits[index_of(place)] }
 
 pub fn Fit.least_misfit(self) -> Int { @misfit(@best.epicenter) }
+
+// Whether some one origin time puts every pick within its width of the arrival from this place.
+pub fn Fit.matches_widths(self, place: Place) -> Bool { @width_matches[index_of(place)] }
 
 // A single pick fits every place exactly, so it takes two to prefer one.
 pub fn Fit.estimate(self) -> Source? {
@@ -151,6 +167,34 @@ pub proof fn good_picks_weigh_alike(picks: [Pick], place: Place, origin_ms: Int)
 fn index_of(place: Place) -> Int { place.north * map_km + place.east }
 
 fn place_at(index: Int) -> Place { Place { east: index % map_km, north: index / map_km } }
+
+// Each pick allows the origin times within its width of the one that it implies. This is whether
+// they all allow the same one.
+fn has_common_origin(picks: [Pick], place: Place) -> Bool {
+  claim result == any origin_ms: Int { is_within_widths(picks, place, origin_ms) }
+  claim never panics
+
+  var earliest_ms = Int.min_value(), latest_ms = Int.max_value()
+  for at, pick in picks {
+    invariant earliest_ms <= latest_ms
+    invariant every seen in picks[..at] {
+      implied_origin(seen, place) - 20 * seen.width <= earliest_ms
+        and latest_ms <= implied_origin(seen, place) + 20 * seen.width
+    }
+
+    invariant every ms: Int {
+      if is_within_widths(picks, place, ms) { earliest_ms <= ms <= latest_ms }
+    }
+
+    implied_ms = pick.time_ms() - travel_ms(place, pick.station, pick.phase)
+    earliest_ms = max(earliest_ms, implied_ms - pick.width * sample_ms)
+    latest_ms = min(latest_ms, implied_ms + pick.width * sample_ms)
+    if earliest_ms > latest_ms { return false }
+  }
+
+  prove is_within_widths(picks, place, earliest_ms)
+  true
+}
 
 data Trial { origin_ms: Int, misfit: Int }
 

@@ -53,9 +53,26 @@ test "the order of the picks doesn't matter" {
   expect Fit(picks).best == Fit(picks.reversed()).best
 }
 
-test "the widths of the picks make no difference to the search" (picks: FewPicks) {
+test "the widths of the picks make no difference to the estimate or the sums" (picks: FewPicks) {
   (fit, narrow) = (Fit(picks), Fit(picks.map(pick => Pick { ..pick, width: 1 })))
   expect fit.best == narrow.best and fit.misfits == narrow.misfits
+}
+
+test "a place matches the widths up to the last sample of them, early or late, at any grade" {
+  // The P wave takes exactly 5 s to go 30 km, which is 10 km down and 20 km each way.
+  (place, grade) = (Place { east: 100, north: 100 }, each(Grade.all))
+  (late, is_match) = each((-34, false), (-33, true), (33, true), (34, false))
+  fit = Fit([
+    Pick { station: Place { east: 80, north: 80 }, phase: :p, sample: 500, width: 30 },
+    Pick {
+      station: Place { east: 120, north: 80 },
+      phase: :p,
+      sample: 500 + late,
+      width: 3,
+      grade,
+    },
+  ])
+  expect fit.matches_widths(place) == is_match
 }
 
 test "no place fits better in a plain model" (picks: FewPicks) {

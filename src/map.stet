@@ -10,9 +10,9 @@ import ./network { station_count }
 import ./theme
 
 // The places that fit are solid blocks and the near misses are dotted, so both show without color.
-// `tolerances` is how much worse than the best a shade's places may fit.
+// Of the places that don't fit, `tolerances` is how much worse than the best a shade's may be.
 table Shade | tolerances: Int? | color: Color    | texture: Str {
-  plausible | 1                | theme.plausible | " "
+  plausible | none             | theme.plausible | " "
   close     | 4                | :numbered(72)   | "·"
   fair      | 16               | :numbered(30)   | " "
   poor      | 64               | :numbered(24)   | " "
@@ -136,7 +136,10 @@ fn shade_of(fit: Fit, x: Int, y: Int, side: Side) -> Shade {
   }
 
   if fit.picks.is_empty() { return :ruled_out }
-  excess = least_misfit_in(fit, kms_in(x, side), kms_in(y, side)) - fit.least_misfit()
+  (easts, norths) = (kms_in(x, side), kms_in(y, side))
+  if has_plausible_place(fit, easts, norths) { return :plausible }
+
+  excess = least_misfit_in(fit, easts, norths) - fit.least_misfit()
   tolerance = doubt.tolerance(fit)
   Shade.all.first_where(shade => shade.tolerances is some(limit) and excess <= limit * tolerance)
     else :ruled_out
@@ -145,6 +148,22 @@ fn shade_of(fit: Fit, x: Int, y: Int, side: Side) -> Shade {
 // Whether a pixel overlaps the kilometer that begins at `km`.
 spec fn touches(km: Int, pixel: Int, side: Int) -> Bool {
   km * side < (pixel + 1) * 200 and pixel * 200 < (km + 1) * side
+}
+
+fn has_plausible_place(fit: Fit, easts: (Int, Int), norths: (Int, Int)) -> Bool {
+  claim result == any place: Place {
+    easts.0 <= place.east < easts.1
+      and norths.0 <= place.north < norths.1
+      and doubt.fits(fit, place)
+  }
+
+  for north in norths.0..norths.1 {
+    for east in easts.0..easts.1 {
+      if doubt.is_plausible(fit, Place { east, north }) { return true }
+    }
+  }
+
+  false
 }
 
 fn least_misfit_in(fit: Fit, easts: (Int, Int), norths: (Int, Int)) -> Int {

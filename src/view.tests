@@ -219,28 +219,33 @@ test "x takes one pick, and leaves none that's drawn nearer the cursor" (
   expect ruler.columns_to(lost.sample) <= ruler.columns_to(kept.sample)
 }
 
-test "the map is in doubt until there are enough picks" {
+test "the map is in doubt until there are enough picks, and they're narrow enough" {
+  (zoom, banner) = each((closest_zoom, "LOCATED"), ("", "Places up to 18 km away fit."))
   var player = Player()
-  expect player.press("").text().contains("UNSURE: TOO FEW PICKS")
+  expect player.press(zoom).text().contains("UNSURE: TOO FEW PICKS")
   expect player.pick(0, :p).contains("You have 1 from 1.")
   expect player.pick(0, :s).contains("UNSURE: TOO FEW PICKS")
   expect player.pick(1, :p).contains("UNSURE: TOO FEW PICKS")
   expect player.pick(1, :s).contains("You have 4 from 2.")
   for station in 2..5 { _ = player.pick(station, :p) }
   screen = player.pick(4, :s)
-  expect screen.contains("LOCATED") and not screen.contains("UNSURE")
+  expect screen.contains(banner) and screen.contains("UNSURE") == (banner != "LOCATED")
 }
 
 test "a bad pick brings the doubt back, and erasing it clears that" {
+  zoom = each(closest_zoom, "")
   var player = Player()
+  _ = player.press(zoom)
   for station in 0..5 {
     for phase in Phase.all { _ = player.pick(station, phase) }
   }
 
   // This station's S is less than 5 s after its P.
-  (phase, banner) = each((Phase.s, "UNSURE: PICKS DISAGREE"), (Phase.p, "UNSURE: S MUST FOLLOW P"))
+  (phase, banner, coarse_km) =
+    each((Phase.s, "UNSURE: PICKS DISAGREE", 18), (Phase.p, "UNSURE: S MUST FOLLOW P", 17))
+  cleared = if zoom == closest_zoom { "LOCATED" } else { "Places up to {coarse_km} km away fit." }
   expect player.pick(2, phase, late: 250).contains(banner)
-  expect player.press("x").text().contains("LOCATED")
+  expect player.press("x").text().contains(cleared)
 }
 
 // Its first four stations stand in a line.
@@ -277,7 +282,7 @@ const coarse_times = [(2400, 3400), (2000, 2800), (2200, 3200)]
 test "picks that are made zoomed out leave a quake and its mirror image in doubt" {
   var player = Player(App(1910))
   screen = player.mark_times(coarse_times)
-  expect screen.contains("UNSURE: FAR PLACES FIT TOO") and screen.contains("up to 149 km")
+  expect screen.contains("UNSURE: FAR PLACES FIT TOO") and screen.contains("up to 156 km")
   expect screen.contains("? 117 km E, 171 km N") and screen.contains("origin 8.81 s")
   expect flag_count(screen) == 6 and screen.contains("Zoom in, mark ~ picks again.")
 
@@ -294,7 +299,7 @@ test "zooming in or resizing afterward makes coarse picks no better" {
   player.session.resize((160, 48))
   for screen in [zoomed, player.press("").text()] {
     expect screen.contains("0.02 s a column") and flag_count(screen) == 6
-    expect screen.contains("UNSURE: FAR PLACES FIT TOO") and screen.contains("up to 149 km")
+    expect screen.contains("UNSURE: FAR PLACES FIT TOO") and screen.contains("up to 156 km")
     expect screen.contains("? 117 km E, 171 km N") and screen.contains("origin 8.81 s")
   }
 }
@@ -330,17 +335,39 @@ fn Player.look(edit self, sight: Sight) -> Int {
   ms_of(words_after(@press("0" + "+".repeat(sight.zooms)).text(), "cursor")[2])
 }
 
-// A plain model of which places fit, in seconds and floats.
-fn expect_places_that_fit(fit: Fit, widths_ms: [Int]) {
+// A plain model of which places fit. `widths_ms` is for P and then S at each station in turn.
+fn expect_places_that_fit(app: App, widths_ms: [Int]) {
+  fit = app.fit
   scatter = (F64(fit.least_misfit()) / 16.0 / F64(max(fit.picks.size - 3, 1))).sqrt() / 1000.0
   error = max(max(0.3, scatter), F64(widths_ms.max() else 0) / 2000.0)
+  picks = fit.picks.map(pick => {
+    station = app.stations().find(pick.station) else panic("it's at a station")
+    (pick, widths_ms[2 * station + Int(pick.phase)])
+  })
+
   for north in 0..200 {
     for east in 0..200 {
       place = Place { east, north }
       beyond = F64(fit.misfit(place) - fit.least_misfit()) / 16e6 - 6.0 * error * error
-      if beyond.abs() > 1e-5 { expect doubt.is_plausible(fit, place) == (beyond < 0.0) }
+      if has_origin_within_widths(picks, place) {
+        expect doubt.is_plausible(fit, place)
+      } else if beyond.abs() > 1e-5 {
+        expect doubt.is_plausible(fit, place) == (beyond < 0.0)
+      }
     }
   }
+}
+
+// If any origin time will do, so will one that leaves some pick exactly its width late.
+fn has_origin_within_widths(picks: [(Pick, Int)], epicenter: Place) -> Bool {
+  picks.any(((late, late_ms)) => {
+    source = Source {
+      epicenter,
+      origin_ms: Source { epicenter, origin_ms: 0 }.residual_ms(late) - late_ms,
+    }
+
+    picks.all(((pick, width_ms)) => source.residual_ms(pick).abs() <= width_ms)
+  })
 }
 
 test "the places that fit allow for the zoom that each pick was last marked at" (
@@ -353,7 +380,7 @@ test "the places that fit allow for the zoom that each pick was last marked at" 
   for (station, phase, late, sight) in marks {
     widths_ms[2 * station + Int(phase)] = player.look(sight)
     _ = player.pick(station, phase, late: Int(late) / 4)
-    expect_places_that_fit(player.screen.app.fit, widths_ms)
+    expect_places_that_fit(player.screen.app, widths_ms)
   }
 
   fit = player.screen.app.fit
