@@ -1,6 +1,8 @@
 // The exercise in progress, and what the student can do to it. The screen sees the quake only
 // through this module.
 import ./circle { Circle, has_lag }
+import ./doubt
+import ./doubt { Assessment }
 import ./earth { Phase, Place, travel_ms }
 import ./locate { Fit, Pick, Source }
 import ./network { Network, StationIndex, station_count }
@@ -33,12 +35,15 @@ pub type App {
   // All of them, in use or aside. The fit has just those that are in use.
   pub readonly picks: List<Pick> = [],
   pub readonly fit: Fit,
+  // It's kept, since it takes a pass over the whole map and only the picks change it.
+  pub readonly assessment: Assessment,
   pub readonly is_revealed: Bool = false,
   pub readonly shows_circles: Bool = false,
   quake: Quake,
 }
   // The fit is what a search that's given nothing but the picks in use finds.
   claim identical(@fit, Fit(in_use(@picks)))
+  claim doubt.assess(@fit) returns _ and @assessment == doubt.assess(@fit)
   // No arrival is picked twice, which would give it twice the weight and count as two picks.
   claim every place: Place, phase: Phase {
     @picks.count(pick => pick.station == place and pick.phase == phase) <= 1
@@ -50,7 +55,8 @@ pub fn App.new(number: QuakeNumber) -> App {
   claim result.picks.is_empty() and not result.is_revealed and result.timeline.cursor == 0
   claim not result.shows_circles
 
-  App { number, fit: Fit([]), quake: Quake(number) }
+  fit = Fit([])
+  App { number, fit, assessment: doubt.assess(fit), quake: Quake(number) }
 }
 
 pub fn App.stations(self) -> Network { @quake.stations }
@@ -313,7 +319,13 @@ pub fn aside_is_undone(app: App, columns: Columns) -> ProofOnly<Bool> {
 
   // The same pick is still the nearest, so the second press changes just what the first did.
   spec second = after.nearest_pick(columns)
-  prove identical(after, App { ..app, picks: after.picks, fit: after.fit })
+  prove identical(after, App {
+    ..app,
+    picks: after.picks,
+    fit: after.fit,
+    assessment: after.assessment,
+  })
+
   prove if first is some(pick) {
     after.picks.has(Pick { ..pick, is_aside: not pick.is_aside })
   }
@@ -374,7 +386,10 @@ fn App.set_picks(edit self, take picks: List<Pick>) {
     picks.count(pick => pick.station == place and pick.phase == phase) <= 1
   }
 
+  claim @picks == old picks
+
   @fit = Fit(in_use(picks))
+  @assessment = doubt.assess(@fit)
   @picks = picks
 }
 

@@ -109,5 +109,6 @@ pub fn with_source(app: App, source: Source) -> App {
 
 // The same exercise with these picks. It takes one search, where marking them takes one each.
 pub fn with_picks(app: App, picks: [Pick]) -> App {
-  App { ..app, picks, fit: Fit(picks.filter(pick => not pick.is_aside)) }
+  fit = Fit(picks.filter(pick => not pick.is_aside))
+  App { ..app, picks, fit, assessment: doubt.assess(fit) }
 }

@@ -39,7 +39,7 @@ pub fn draw(edit frame: Frame, app: App, layout: Layout) {
     shown_as_trusted == doubt.is_pinned_down(app.fit)
   }
 
-  assessment = doubt.assess(app.fit)
+  assessment = app.assessment
   is_trusted = assessment.verdict is :located
   color = if is_trusted { theme.trusted } else { theme.doubtful }
 
