@@ -549,6 +549,37 @@ test "an S that isn't after its P is in doubt at any grade, until it's set aside
   player.sees("a", ["LOCATED", "within 3 km", "152 km E, 36 km N", "×-1.24○"])
 }
 
+// Puts the cursor at a time in hundredths of a second, and then does what `sees` does.
+fn Player.sees_at(edit self, time: Int, typed: Str, wanted: [Str]) {
+  @screen.app.apply(:move_to(time / 2), 40)
+  @sees(typed, wanted)
+}
+
+fn asks_about(station: Int) -> List<Text> {
+  ["UNSURE: IS IT P OR S?", "At station {station}, mark both waves."]
+}
+
+test "a lone S that's taken for a P isn't LOCATED at the mirror image" {
+  var player = Player.with_times([(1074, 1682), (1366, 2184), (2048, 3354), (2810, 4660)], 6691)
+  player.sees_at(2550, "5p", asks_about(5) + ["? 28 km E, 44 km N"])
+  player.sees("xs", asks_about(5) + ["? 27 km E, 144 km N"])
+  player.sees_at(1580, "p", ["LOCATED", "within 3 km", "+ 27 km E, 144 km N"])
+  player.sees("a", asks_about(5))
+  player.sees("a", ["LOCATED"])
+  player.sees_at(2550, "a", ["LOCATED", "within 4 km"])
+}
+
+test "the advice names the lowest-numbered station whose lone pick could be the other wave" {
+  var player = Player.with_times([(928, 1350)], 18)
+  player.sees_at(830, "2p", ["UNSURE: TOO FEW PICKS"])
+  player.sees_at(1280, "3p", asks_about(3))
+  player.sees_at(886, "p", asks_about(2))
+
+  // The order of marking makes no difference.
+  player.sees_at(830, "2p", asks_about(2))
+  player.sees_at(1280, "3s", ["LOCATED", "within 3 km", "+ 137 km E, 157 km N"])
+}
+
 test "g, a and A do nothing at a station with no picks" {
   typed = each("", "Lplls2")
   expect app_after(typed + each("g", "a", "A")) == app_after(typed)
