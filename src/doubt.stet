@@ -110,6 +110,18 @@ pub spec fn every_s_follows_p(fit: Fit) -> Bool {
   }
 }
 
+spec fn is_lone(picks: [Pick], pick: Pick) -> Bool {
+  picks.count(other => other.station == pick.station) == 1
+}
+
+spec fn reread(picks: [Pick], lone: Pick) -> [Pick] {
+  picks.map(pick => if pick == lone {
+    Pick { ..pick, phase: if pick.phase is :p { :s } else { :p } }
+  } else {
+    pick
+  })
+}
+
 pub spec fn is_pinned_down(fit: Fit) -> Bool {
   every_s_follows_p(fit)
     and has_enough_picks(fit)
@@ -177,6 +189,18 @@ pub fn assess(fit: Fit) -> Assessment uses nothing {
         squared_error(fit.picks, place, origin_ms)
           > squared_error(fit.picks, fit.best.epicenter, fit.best.origin_ms)
             + 6 * half_width(pick) * half_width(pick)
+      }
+    }
+  }
+
+  // Nor while a distant place would fit by its sum, had one lone pick been marked as the other
+  // wave.
+  claim every place: Place, origin_ms: Int {
+    if result.verdict is :located and place.squared_distance(fit.best.epicenter) > 10 * 10 {
+      every pick in fit.picks {
+        if is_lone(fit.picks, pick) {
+          squared_error(reread(fit.picks, pick), place, origin_ms) > sum_limit(fit)
+        }
       }
     }
   }

@@ -1,6 +1,7 @@
-import ./earth { travel_ms }
+import ./earth { Phase, travel_ms }
 import ./locate { Grade, Pick, Source }
 import ./perfect
+import ./quake as quakes { Quake, QuakeNumber }
 import ./scene { Scene }
 
 const quake = Source { epicenter: Place { east: 90, north: 130 }, origin_ms: 5000 }
@@ -118,4 +119,25 @@ test "picks that scatter by over 0.6 s disagree, however wide they are" {
 test "a best fit at the map's edge isn't trusted, since a better one may lie beyond" {
   source = Source { ..quake, epicenter: Place { east: 90, north: 199 } }
   expect verdict_of(perfect.picks(source, ring)) == :at_edge
+}
+
+test "one lone pick on the wrong wave, among right ones, is never located over 10 km off" (
+  number: QuakeNumber,
+  is_marked: [Bool; 10],
+) {
+  Quake { source, stations, .. } = Quake(number)
+  var right = List<Pick>()
+  for at, pick in perfect.picks(source, stations) {
+    if is_marked[at] { right.push(pick) }
+  }
+
+  for station in stations {
+    for (wave, taken_for) in [(Phase.p, Phase.s), (:s, :p)] {
+      mistake = Pick { ..perfect.pick(source, station, wave), phase: taken_for }
+      fit = Fit(right.filter(pick => pick.station != station) + [mistake])
+      if assess(fit).verdict is :located {
+        expect fit.best.epicenter.distance_km(source.epicenter) <= 10.0
+      }
+    }
+  }
 }
