@@ -24,6 +24,8 @@ None.
 9. A circle and its figures come from that station's place and its two picks alone.
 10. `c` changes no pick, estimate, prediction or banner.
 11. If each pick in use is within its width of its true arrival, the true place fits.
+12. It's never LOCATED while reading one lone pick as the other wave would let a place over 10 km
+    away fit, by its sum.
 
 ## Other rules that a user would notice
 - A pick that's aside keeps its time, width, grade and line, and `x` and `g` still reach it. The
@@ -52,6 +54,11 @@ None.
   coarse pick, the advice gives the distance, and says to zoom in and mark the flagged picks again.
 - Picks that scatter by more than 0.6 s are reported as disagreeing, however wide they are. A fit
   whose plausible area touches the map's edge isn't called located either.
+- A pick is lone if it's its station's only pick in use. Where the banner would otherwise be LOCATED,
+  each lone pick is read as the other wave, one at a time, with the same time and grade. If that gives
+  a place over 10 km from the estimate a sum that's within six variances of the best sum of the picks
+  as marked, the banner is UNSURE: IS IT P OR S?. The advice names the lowest-numbered such station,
+  and says to mark both its waves. The shading doesn't change, and right picks can get this banner.
 - The cursor and the zoom are shared by all stations. Records are 80 s long, at 50 samples a
   second, and the quake begins 2 to 10 s in.
 - Each trace is scaled to its own largest swing, and zooming doesn't change that scale.

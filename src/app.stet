@@ -35,7 +35,7 @@ pub type App {
   // All of them, in use or aside. The fit has just those that are in use.
   pub readonly picks: List<Pick> = [],
   pub readonly fit: Fit,
-  // It's kept, since it takes a pass over the whole map and only the picks change it.
+  // It's kept, since it can take several more searches, and only the picks change it.
   pub readonly assessment: Assessment,
   pub readonly is_revealed: Bool = false,
   pub readonly shows_circles: Bool = false,

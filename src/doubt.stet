@@ -21,7 +21,7 @@ const confidence_factor = 6
 
 const misfit_per_square_ms = quarters_per_ms * quarters_per_ms
 
-pub type Verdict = out_of_order | too_few | conflicting | ambiguous | at_edge | located
+pub type Verdict = out_of_order | too_few | conflicting | ambiguous | at_edge | p_or_s | located
 
 pub data Assessment {
   verdict: Verdict,
@@ -29,6 +29,8 @@ pub data Assessment {
   farthest: Place,
   // How far that is, rounded up.
   reach_km: Int,
+  // For `p_or_s`, the lone picks that could be the other wave, in no particular order.
+  unsure_picks: List<Pick>,
 }
 
 // The variance that the best fit leaves unexplained, in square milliseconds.
@@ -63,6 +65,43 @@ pub fn is_out_of_order(fit: Fit, station: Place) -> Bool {
     p => p.is_for(station, :p)
       and fit.picks.any(s => s.is_for(station, :s) and s.sample <= p.sample)
   )
+}
+
+// Whether the pick is its station's only one, and a distant place would fit by its sum if it were
+// read as the other wave. The limit stays that of the picks as they were marked.
+fn could_be_other_wave(fit: Fit, pick: Pick) -> Bool {
+  claim result == is_wave_in_doubt(fit, pick)
+
+  if fit.picks.count(other => other.station == pick.station) != 1 { return false }
+
+  swapped = Pick { ..pick, phase: pick.phase.other() }
+  refit = Fit(fit.picks.map(other => if other == pick { swapped } else { other }))
+  limit = fit.least_misfit() + tolerance(fit)
+  prove refit.picks == reread(fit.picks, pick)
+  prove limit == sum_limit(fit)
+  for north in 0..map_km {
+    invariant every seen: Place {
+      if seen.north < north and is_distant(fit, seen) { refit.misfit(seen) > limit }
+    }
+
+    for east in 0..map_km {
+      invariant every seen: Place {
+        if (seen.north < north or (seen.north == north and seen.east < east))
+            and is_distant(fit, seen) {
+          refit.misfit(seen) > limit
+        }
+      }
+
+      place = Place { east, north }
+      if is_distant(fit, place) and refit.misfit(place) <= limit { return true }
+    }
+  }
+
+  false
+}
+
+fn is_distant(fit: Fit, place: Place) -> Bool {
+  place.squared_distance(fit.best.epicenter) > distant_km * distant_km
 }
 
 pub fn station_count(fit: Fit) -> Int { Set.of(fit.picks.map(pick => pick.station)).size }
@@ -122,12 +161,23 @@ spec fn reread(picks: [Pick], lone: Pick) -> [Pick] {
   })
 }
 
-pub spec fn is_pinned_down(fit: Fit) -> Bool {
+spec fn is_wave_in_doubt(fit: Fit, pick: Pick) -> Bool {
+  is_lone(fit.picks, pick) and any place: Place, origin_ms: Int {
+    place.squared_distance(fit.best.epicenter) > 10 * 10
+      and squared_error(reread(fit.picks, pick), place, origin_ms) <= sum_limit(fit)
+  }
+}
+
+pub spec fn is_pinned_down_as_marked(fit: Fit) -> Bool {
   every_s_follows_p(fit)
     and has_enough_picks(fit)
     and picks_agree(fit)
     and fits_only_within(fit, 10)
     and is_clear_of_edge(fit)
+}
+
+pub spec fn is_pinned_down(fit: Fit) -> Bool {
+  is_pinned_down_as_marked(fit) and every pick in fit.picks { not is_wave_in_doubt(fit, pick) }
 }
 
 // A place that would fit if the picks had no width still does. So widths can take LOCATED away,
@@ -139,6 +189,15 @@ pub proof fn widths_only_add_doubt(fit: Fit, place: Place) {
   claim if is_pinned_down(fit) {
     place.squared_distance(fit.best.epicenter) <= 10 * 10 and is_inland(place)
   }
+}
+
+// Nor can they grant it by quieting the doubt about a lone pick.
+pub proof fn widths_keep_wave_in_doubt(fit: Fit, pick: Pick, place: Place, origin_ms: Int) {
+  require fit.picks.has(pick) and is_lone(fit.picks, pick)
+  require squared_error(reread(fit.picks, pick), place, origin_ms)
+    <= fit.least_misfit() + 6 * 16 * max(variance(fit), 300 * 300)
+
+  claim if is_pinned_down(fit) { place.squared_distance(fit.best.epicenter) <= 10 * 10 }
 }
 
 // A student who marks each arrival to within the pick's width never has the true place ruled out,
@@ -213,7 +272,16 @@ pub fn assess(fit: Fit) -> Assessment uses nothing {
     :conflicting => not picks_agree(fit)
     :ambiguous => not fits_only_within(fit, 10)
     :at_edge => not is_clear_of_edge(fit)
+    :p_or_s => is_pinned_down_as_marked(fit) and not result.unsure_picks.is_empty()
     :located => true
+  }
+
+  // The question of P or S is asked just when nothing else is in doubt, and of just the right
+  // picks.
+  claim (result.verdict is :p_or_s) == (is_pinned_down_as_marked(fit) and not is_pinned_down(fit))
+  claim every pick: Pick {
+    result.unsure_picks.has(pick)
+      == (result.verdict is :p_or_s and fit.picks.has(pick) and is_wave_in_doubt(fit, pick))
   }
 
   // An impossible pair of picks comes before every other doubt.
@@ -263,21 +331,24 @@ pub fn assess(fit: Fit) -> Assessment uses nothing {
     half_width(pick) * half_width(pick) <= widest(fit) * widest(fit)
   }
 
+  var unsure_picks = List<Pick>()
   verdict: Verdict = if fit.picks.any(pick => is_out_of_order(fit, pick.station)) {
     :out_of_order
   } else if fit.picks.size < min_picks or station_count(fit) < min_stations {
     :too_few
   } else if scatter(fit) > max_scatter_ms * max_scatter_ms {
     :conflicting
-  } else if farthest.squared_distance(best) > distant_km * distant_km {
+  } else if is_distant(fit, farthest) {
     :ambiguous
   } else if touches_edge {
     :at_edge
   } else {
-    :located
+    unsure_picks = fit.picks.filter(pick => could_be_other_wave(fit, pick))
+    if unsure_picks.is_empty() { :located } else { :p_or_s }
   }
 
-  Assessment { verdict, farthest, reach_km: root_rounded_up(farthest.squared_distance(best)) }
+  reach_km = root_rounded_up(farthest.squared_distance(best))
+  Assessment { verdict, farthest, reach_km, unsure_picks }
 }
 
 fn root_rounded_up(square: Int) -> Int {

@@ -14,6 +14,11 @@ pub table Phase | letter: Str | meters_per_second: Int {
   s             | "S"         | 3500
 }
 
+pub table Phase.other(self) -> Phase {
+  :p => :s
+  :s => :p
+}
+
 // In square kilometers, so that distances can be compared exactly.
 pub fn Place.squared_distance(self, other: Place) -> Int {
   east = @east - other.east

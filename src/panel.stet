@@ -16,6 +16,7 @@ table headline(verdict: Verdict) -> Str {
   :conflicting  => "UNSURE: PICKS DISAGREE"
   :ambiguous    => "UNSURE: FAR PLACES FIT TOO"
   :at_edge      => "UNSURE: AT THE MAP'S EDGE"
+  :p_or_s       => "UNSURE: IS IT P OR S?"
   :located      => "LOCATED"
 }
 
@@ -33,6 +34,11 @@ pub fn draw(edit frame: Frame, app: App, layout: Layout) {
 
   claim before draw_border(_, _, title, _) {
     (title == "UNSURE: S MUST FOLLOW P") == not doubt.every_s_follows_p(app.fit)
+  }
+
+  claim before draw_border(_, _, title, _) {
+    (title == "UNSURE: IS IT P OR S?")
+      == (doubt.is_pinned_down_as_marked(app.fit) and not doubt.is_pinned_down(app.fit))
   }
 
   claim before map.draw(_, _, shown_as_trusted) {
@@ -113,6 +119,12 @@ fn advice(fit: Fit, stations: Network, assessment: Assessment, aside_count: Int)
     ]
     :ambiguous => ["Places up to {reach_km} km from ? fit", "about as well as it does."]
     :at_edge => ["A better fit may lie beyond", "the edge of the map."]
+    :p_or_s => {
+      station = stations.find_where(
+        place => assessment.unsure_picks.any(pick => pick.station == place)
+      ) else panic("every pick is at a station")
+      ["At station {station + 1}, mark both waves.", "Its one pick could be either."]
+    }
     :located => ["Every place that fits is", "within {reach_km} km of the +."]
   }
 }

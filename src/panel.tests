@@ -1,8 +1,8 @@
-import ./earth { Place }
+import ./earth { Phase, Place }
 import ./locate { Pick }
 import ./network { StationIndex }
 import ./perfect
-import ./quake { Quake }
+import ./quake { Quake, QuakeNumber }
 import ./scene { Scene, Shot, ms_of, text_of, words_after }
 
 // The lines below the map.
@@ -10,9 +10,10 @@ fn captions(shot: Shot) -> List<Text> {
   shot.panel()[shot.layout.map_rows + 2..].map(row => copy text_of(row).trim())
 }
 
-// Quake 8's first four stations stand in a line.
+// In both of these quakes, the first four stations stand in a line.
 fn shot_with(verdict: Verdict) -> Shot {
-  quake = Quake(8)
+  number: QuakeNumber = if verdict is :p_or_s { 6691 } else { 8 }
+  quake = Quake(number)
   var picks = perfect.picks(quake.source, quake.stations)
   match verdict {
     :out_of_order => picks[5].sample = picks[4].sample
@@ -23,10 +24,11 @@ fn shot_with(verdict: Verdict) -> Shot {
       source = Source { ..quake.source, epicenter: Place { east: 100, north: 199 } }
       picks = perfect.picks(source, quake.stations)
     }
+    :p_or_s => picks = picks[..8] + [picks[9]]
     :located => {}
   }
 
-  Scene { number: 8 }.shoot_with(picks)
+  Scene { number }.shoot_with(picks)
 }
 
 test "each verdict has its own banner, and only LOCATED is green and marked with a plus" {
@@ -36,6 +38,7 @@ test "each verdict has its own banner, and only LOCATED is green and marked with
     (Verdict.conflicting, "UNSURE: PICKS DISAGREE", "They scatter by "),
     (Verdict.ambiguous, "UNSURE: FAR PLACES FIT TOO", "Places up to "),
     (Verdict.at_edge, "UNSURE: AT THE MAP'S EDGE", "A better fit may lie beyond"),
+    (Verdict.p_or_s, "UNSURE: IS IT P OR S?", "At station 5, "),
     (Verdict.located, "LOCATED", "Every place that fits is"),
   )
   (glyph, color) = if verdict is :located { ('+', 114) } else { ('?', 208) }
@@ -72,7 +75,14 @@ fn expect_true_advice(shot: Shot) {
   said = captions(shot)[..if fit.picks.size < 2 { 4 } else { 2 }].join(" ").trim()
   aside_count = shot.app.picks.size - fit.picks.size
   match text_of(shot.panel()[0]).trim() {
-    "LOCATED" => expect said == "Every place that fits is within {reach_of(fit)} km of the +."
+    "LOCATED" => {
+      expect first_of_either_wave(shot) is none
+      expect said == "Every place that fits is within {reach_of(fit)} km of the +."
+    }
+    "UNSURE: IS IT P OR S?" => {
+      station = first_of_either_wave(shot) else panic("no lone pick could be the other wave")
+      expect said == "At station {station + 1}, mark both waves. Its one pick could be either."
+    }
     "UNSURE: FAR PLACES FIT TOO" if fit.picks.any(pick => 20 * pick.width > 600) => {
       expect said == "Places up to {reach_of(fit)} km away fit. Zoom in, mark ~ picks again."
     }
@@ -127,6 +137,33 @@ test "the advice for too few picks says how many are aside, and the captions kee
   expect captions(shot).join(" ").contains("aside") == (count > in_use)
   expect_true_advice(shot)
   expect_captions(shot)
+}
+
+// The lowest-numbered station with one pick in use that, as the other wave, gives a place over
+// 10 km away a sum that's low enough to fit.
+fn first_of_either_wave(shot: Shot) -> Int? {
+  fit = shot.app.fit
+  limit = fit.least_misfit() + doubt.tolerance(fit)
+  places = List.filled_by(200 * 200, at => Place { east: at % 200, north: at / 200 })
+  shot.quake.stations.find_where(station => {
+    [lone] = fit.picks.filter(pick => pick.station == station) else return false
+    others = fit.picks.filter(pick => pick.station != station)
+    refit = Fit(others + [Pick { ..lone, phase: Phase.all[1 - Int(lone.phase)] }])
+    places.any(
+      place => km_between(place, fit.best.epicenter) > 10.0 and refit.misfit(place) <= limit
+    )
+  })
+}
+
+// A generated scene's picks are seldom good enough to get as far as this question.
+test "lone picks are questioned just when one could be the other wave" (
+  scene: Scene,
+  aside: [Phase; 4],
+) {
+  // The first station has both its picks in use, and each of the others has just one.
+  var picks = Scene { number: scene.number, grades: scene.grades }.picks()
+  for at, phase in aside { picks[2 * (at + 1) + Int(phase)].is_aside = true }
+  expect_true_advice(scene.shoot_with(picks.reversed()))
 }
 
 // The lowest-numbered station whose S isn't after its P, with both in use.
