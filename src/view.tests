@@ -831,6 +831,34 @@ test "r reveals the true location and arrival times, and hides them again" {
   expect player.screen.app.fit == fit and player.press("r").text() == before
 }
 
+// The lines across the selected station's lane, each with how many columns it's right of the
+// cursor.
+fn lines_by_cursor(shot: Shot) -> List<(Int, Char)> {
+  (rows, cursor) = (shot.lane(shot.app.selected)[1..], shot.ruler().cursor_column)
+  var lines = List<(Int, Char)>()
+  for column in 0..shot.layout.trace_columns {
+    row = rows.first_where(row => row[column].char is '┃' | '│' | '┊') else continue
+    lines.push((column - cursor, row[column].char))
+  }
+
+  lines
+}
+
+test "a star or a prediction shares a pick's line if its printed time is in that column" {
+  one_line: List<(Int, Char)> = [(0, '┃')]
+  (station, time, readout, lines) = each(
+    (5, 3930, "S picked 39.30 s predicted 39.30  ★ true 39.30", one_line),
+    (5, 2676, "P picked 26.76 p predicted 26.75  ★ true 26.76", [(-1, '┊'), (0, '┃')]),
+    (4, 2224, "S picked 22.24 s predicted 22.25  ★ true 22.25", one_line),
+  )
+
+  var player = Player.with_times(the_ten)
+  player.sees_at(time, "r{station}", [readout])
+  shot = player.shot("")
+  expect lines_by_cursor(shot) == lines
+  expect text_of(shot.lane(station - 1)[0]).trim().char_count() == 3
+}
+
 test "the answer can be revealed with no picks" {
   expect screen_after("r").contains("★ 164 km E, 125 km N")
 }
