@@ -76,10 +76,15 @@ spec fn has_line(lines: [Line], letter: Str, column: Int) -> Bool {
 }
 
 fn column_at(time_ms: Int, window: Window) -> Int? {
-  // A wave first shows in the sample at or after its arrival.
+  // A sample holds the times that are printed as its own, or as a hundredth of a second more.
   claim every sample: Int {
-    if 20 * (sample - 1) < time_ms <= 20 * sample { result == window.column_of(sample) }
+    if time_ms > -5 and 20 * sample - 5 <= time_ms < 20 * sample + 15 {
+      result == window.column_of(sample)
+    }
   }
+
+  // These are printed with a minus sign, so they're before the record.
+  claim if time_ms <= -5 { result is none }
 
   window.column_of(time_ms.ceil_div(sample_ms))
 }

@@ -1,4 +1,4 @@
-import ./scene { Scene, Shot }
+import ./scene { Ruler, Scene, Shot }
 
 data Mark { ms: Int, letter: Char, glyph: Char, tint: Color }
 
@@ -64,4 +64,15 @@ test "marks are exact to the sample at the closest zoom" {
   expect shot.ruler().scale == 1
   expect shot.lane(scene.selected)[0].count(cell => cell.char != ' ') == 3
   for station in 0..5 { expect_marks(shot, station) }
+}
+
+test "every millisecond near either end of the record is in the column of its printed time" {
+  (scale, near_ms) = (each(1, 2, 5, 25, 100, 106), each(0, 80_000))
+  window = Window { first_bin: max(near_ms / 20 / scale - 20, 0), scale, columns: 40 }
+  ruler = Ruler { first_sample: window.first_bin * scale, scale, cursor_column: 0 }
+  for ms in near_ms - 2500..near_ms + 2500 {
+    for column in 0..40 {
+      expect (column_at(ms, window) == column) == ruler.holds(column, ms)
+    }
+  }
 }

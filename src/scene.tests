@@ -5,6 +5,7 @@ import extra/tui { Style }
 import ./app
 import ./app { App }
 import ./earth { Phase }
+import ./format
 import ./layout { Layout }
 import ./locate { Grade, Pick }
 import ./network { StationIndex }
@@ -161,11 +162,11 @@ pub fn Shot.ruler(self) -> Ruler {
   Ruler { first_sample: (cursor / scale - cursor_column) * scale, scale, cursor_column }
 }
 
-// Whether the first sample at or after this time is one of the column's.
+// Whether the column holds this time, as the screen prints it.
 pub fn Ruler.holds(self, column: Int, ms: Int) -> Bool {
   start = @first_sample + column * @scale
   end = min(start + @scale, 4000)
-  start < end and 20 * (start - 1) < ms <= 20 * (end - 1)
+  20 * start <= ms_of(format.seconds(ms)) < 20 * end
 }
 
 // How many columns there are from the cursor's to this sample's, to either side.
