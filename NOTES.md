@@ -15,7 +15,8 @@ None.
    picks and how I graded them.
 4. Zooming never moves a pick or the cursor. A pick lands exactly where the cursor is. Zooming or
    resizing after I mark it changes neither the estimate, the places that fit nor the banner.
-5. A sharp onset shows at every zoom, in the column where it happens, and no mark covers it.
+5. A sharp onset shows at every zoom, in the column where it happens, and no mark covers it. But a
+   wave takes a few samples to rise, so its jump can show just after its `★`.
 6. Every quake can be solved: each arrival is on its trace, at the time that the reveal gives.
 7. Widths only add doubt: a place that would fit without them still fits, and they never turn
    UNSURE into LOCATED.
@@ -72,6 +73,7 @@ None.
   station's, that cell is white.
 - A cell has one brightness, so all the lines in it are bright if the selected station's is there.
 - The bottom row names `g`, `a`, `t` and `c` once all four fit, which is from 111 columns.
+- Each `★` and each prediction stands in the column that holds its printed time, at every zoom.
 - Marks that share a column have one line, and their letters stand side by side. The
   cursor's line covers a predicted or true one, but not a pick's.
 - `x` measures "nearest" in columns, as the student sees it, and by time only in a tie. The

@@ -1,8 +1,10 @@
 // Numbers as the screen shows them.
 
-// To the nearest hundredth, which is exact for the time of a sample.
+// The time that's printed. It's to the nearest hundredth, which is exact for the time of a sample.
+pub fn printed_ms(ms: Int) -> Int { ms.sign() * ((ms.abs() + 5) / 10 * 10) }
+
 pub fn seconds(ms: Int) -> Text {
-  hundredths = (ms.abs() + 5) / 10
+  hundredths = printed_ms(ms).abs() / 10
   sign = if ms < 0 and hundredths > 0 { "-" } else { "" }
   "{sign}{hundredths / 100}.{(hundredths % 100).zero_pad(2)}"
 }

@@ -2,6 +2,7 @@
 import extra/tui { Color, Frame, Style }
 import ./app { App }
 import ./earth { Phase }
+import ./format
 import ./layout { gutter_columns }
 import ./network { StationIndex }
 import ./record { sample_ms }
@@ -13,8 +14,8 @@ pub data Line { column: Int, glyph: Text, color: Color, tint: Color, letter: Tex
 
 // The lines that are in view. Where several share a column, the first is the one that's drawn.
 pub fn lines(app: App, station: StationIndex, window: Window) -> List<Line> {
-  // Each of this station's picks, predictions and true arrivals has a line in the column where it
-  // happens, and its letter is nowhere else.
+  // Each of this station's picks, predictions and true arrivals has a line in the column of its
+  // time, and its letter is nowhere else.
   claim every phase: Phase, column: Int {
     has_line(result, phase.letter, column)
       == (app.pick(station, phase) is some(pick) and window.column_of(pick.sample) == column)
@@ -86,7 +87,7 @@ fn column_at(time_ms: Int, window: Window) -> Int? {
   // These are printed with a minus sign, so they're before the record.
   claim if time_ms <= -5 { result is none }
 
-  window.column_of(time_ms.ceil_div(sample_ms))
+  window.column_of(format.printed_ms(time_ms).floor_div(sample_ms))
 }
 
 // Letters that share a column are set side by side, so that none is hidden. They make way for any
