@@ -580,6 +580,18 @@ test "the advice names the lowest-numbered station whose lone pick could be the 
   player.sees_at(1280, "3s", ["LOCATED", "within 3 km", "+ 137 km E, 157 km N"])
 }
 
+test "with a mirror image off the map, the advice and the help say that only the map counts" {
+  var player = Player.with_times([], 272)
+  for (station, p, s) in [(1, 2422, 3826), (3, 1902, 2934), (5, 2276, 3574)] {
+    player.sees_at(p, "{station}p", [])
+    player.sees_at(s, "s", [])
+  }
+
+  player.sees("", ["LOCATED", "+ 123 km E, 94 km N"])
+  player.sees("", ["Every place on the map that", "fits is within 6 km of the +."])
+  player.sees("?", ["Every quake is on the map"])
+}
+
 test "g, a and A do nothing at a station with no picks" {
   typed = each("", "Lplls2")
   expect app_after(typed + each("g", "a", "A")) == app_after(typed)
