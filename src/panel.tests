@@ -39,7 +39,7 @@ test "each verdict has its own banner, and only LOCATED is green and marked with
     (Verdict.ambiguous, "UNSURE: FAR PLACES FIT TOO", "Places up to "),
     (Verdict.at_edge, "UNSURE: AT THE MAP'S EDGE", "A better fit may lie beyond"),
     (Verdict.p_or_s, "UNSURE: IS IT P OR S?", "At station 5, "),
-    (Verdict.located, "LOCATED", "Every place that fits is"),
+    (Verdict.located, "LOCATED", "Every place on the map that"),
   )
   (glyph, color) = if verdict is :located { ('+', 114) } else { ('?', 208) }
 
@@ -77,7 +77,7 @@ fn expect_true_advice(shot: Shot) {
   match text_of(shot.panel()[0]).trim() {
     "LOCATED" => {
       expect first_of_either_wave(shot) is none
-      expect said == "Every place that fits is within {reach_of(fit)} km of the +."
+      expect said == "Every place on the map that fits is within {reach_of(fit)} km of the +."
     }
     "UNSURE: IS IT P OR S?" => {
       station = first_of_either_wave(shot) else panic("no lone pick could be the other wave")
@@ -127,6 +127,19 @@ test "the advice is to mark picks again only if one is wider than 0.6 s" {
 
 test "the figures in the advice are true of any picks" (scene: Scene) {
   expect_true_advice(scene.shoot())
+}
+
+// A generated scene is seldom LOCATED. These widths take quake 8's distance up to two digits.
+test "the advice under LOCATED is about places on the map, and shows in full at any distance" {
+  var distances = Set<Text>()
+  for width in 1..=100 by 3 {
+    shot = Scene { widths: [width; 10] }.shoot()
+    if text_of(shot.panel()[0]).trim() != "LOCATED" { continue }
+    expect_true_advice(shot)
+    distances.add(reach_of(shot.app.fit))
+  }
+
+  expect distances.has("4") and distances.has("10")
 }
 
 test "the advice for too few picks says how many are aside, and the captions keep their room" {
