@@ -82,6 +82,8 @@ None.
 - After the reveal, a pick in use is overrated if its error, either way, is more than 0.3 s times its
   factor. That's judged to the millisecond, so an error that's shown as +0.30 may be flagged.
 - The distance in the advice below the map is rounded up to a whole kilometer.
+- The advice under LOCATED says that it means places on the map, and the help says that every quake
+  is on the map.
 - Picks can still be changed after the reveal.
 - The next quake has the next number. `n` asks first if there are picks, even if all are aside, and
   the answer is hidden.

@@ -3,8 +3,8 @@ import extra/term_ui as ui
 
 const lines = [
   "Each trace jumps twice: first for the fast P wave (6 km/s), and then for",
-  "the larger S wave (3.5 km/s). Mark where each jump begins. The map then",
-  "shows which places fit your picks, for a quake that's 10 km deep.",
+  "the larger S wave (3.5 km/s). Mark where each jump begins. The map shows",
+  "which places fit your picks. Every quake is on the map, and 10 km deep.",
   "↑ ↓  1 to 5      switch station         p s  mark P or S at the cursor",
   "← →              slide the cursor       x    erase the nearest pick",
   "H L  Shift ← →   slide it faster        g    grade it good, fair or poor",

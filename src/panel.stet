@@ -125,7 +125,7 @@ fn advice(fit: Fit, stations: Network, assessment: Assessment, aside_count: Int)
       ) else panic("every pick is at a station")
       ["At station {station + 1}, mark both waves.", "Its one pick could be either."]
     }
-    :located => ["Every place that fits is", "within {reach_km} km of the +."]
+    :located => ["Every place on the map that", "fits is within {reach_km} km of the +."]
   }
 }
 
