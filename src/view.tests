@@ -962,6 +962,16 @@ test "the help fits the smallest terminal, and takes the keys until it's closed"
   expect screen_after("?lpr" + each(escape, "?", "q", "\r")) == screen_after("")
 }
 
+test "the title keeps all but the program's name beside the longest quake number" {
+  (number, title) = each(
+    (Int.max_value(), "quake 9223372036854775807   cursor 79.98 s   2.00 s a column"),
+    (8, "Locate the Earthquake   quake 8   cursor 79.98 s   2.00 s a column"),
+  )
+
+  var player = Player(App(number))
+  expect player.press(end).text().lines()[0] == title
+}
+
 test "the bottom row names g, a, t and c too, once there's room for them" {
   (size, extra) = each(((80, 24), false), ((110, 24), false), ((111, 24), true), ((160, 48), true))
   var player = Player(size: size)
