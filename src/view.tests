@@ -972,6 +972,19 @@ test "the title keeps all but the program's name beside the longest quake number
   expect player.press(end).text().lines()[0] == title
 }
 
+test "the title is whole for a number of any length, with the name just when there's room" {
+  var player = Player(App(10.pow(each(0..=18))))
+  for columns in 80..=85 {
+    player.session.resize((columns, 24))
+    for (typed, cursor) in [(home, "0.00"), (end, "79.98")] {
+      title = player.press(typed + closest_zoom).text().lines()[0]
+      rest = "quake {player.screen.app.number}   cursor {cursor} s   0.02 s a column"
+      named = "Locate the Earthquake   {rest}"
+      expect title == if named.size <= columns { named } else { rest }
+    }
+  }
+}
+
 test "the bottom row names g, a, t and c too, once there's room for them" {
   (size, extra) = each(((80, 24), false), ((110, 24), false), ((111, 24), true), ((160, 48), true))
   var player = Player(size: size)
