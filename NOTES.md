@@ -72,6 +72,7 @@ None.
   cell is solid and the line is cut out of it, as a station is. If the line is the selected
   station's, that cell is white.
 - A cell has one brightness, so all the lines in it are bright if the selected station's is there.
+- Where the title doesn't fit, it drops the program's name and keeps all the rest.
 - The bottom row names `g`, `a`, `t` and `c` once all four fit, which is from 111 columns.
 - Each `★` and each prediction stands in the column that holds its printed time, at every zoom.
 - Marks that share a column have one line, and their letters stand side by side. The

@@ -121,7 +121,7 @@ fn is_dismissed() -> Bool { ui.is_pressed(:escape) or ui.is_pressed(:char('q')) 
 
 fn draw(edit frame: Frame, app: App, layout: Layout) {
   frame.put_frame(0, 0, theme.blank((frame.columns, frame.rows)))
-  frame.put_row(0, 0, title(app, layout))
+  frame.put_row(0, 0, title(app, layout, frame.columns))
 
   var left = theme.blank((gutter_columns + layout.trace_columns, layout.rows))
   lanes.draw(edit left, app, layout)
@@ -134,14 +134,18 @@ fn draw(edit frame: Frame, app: App, layout: Layout) {
   frame.put_row(0, frame.rows - 1, hints(frame.columns))
 }
 
-fn title(app: App, layout: Layout) -> List<Run> {
+// The program's name is left out unless there's room for it beside all the rest.
+fn title(app: App, layout: Layout, columns: Size) -> List<Run> {
   column_ms = app.timeline.window(layout.trace_columns).scale * sample_ms
-  [
-    Run { text: "Locate the Earthquake", style: theme.bright },
-    Run { text: "   quake {app.number}   cursor ", style: theme.muted },
+  figures: List<Run> = [
+    Run { text: "quake {app.number}   cursor ", style: theme.muted },
     Run { text: "{format.seconds(app.timeline.cursor * sample_ms)} s", style: theme.bright },
     Run { text: "   {format.seconds(column_ms)} s a column", style: theme.muted },
   ]
+
+  name = Run { text: "Locate the Earthquake", style: theme.bright }
+  named = [name, Run { text: "   ", style: theme.muted }] + figures
+  if named.sum(run => run.text.char_count()) <= columns { named } else { figures }
 }
 
 fn hints(columns: Size) -> List<Run> {
