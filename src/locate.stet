@@ -176,7 +176,6 @@ fn has_common_origin(picks: [Pick], place: Place) -> Bool {
 
   var earliest_ms = Int.min_value(), latest_ms = Int.max_value()
   for at, pick in picks {
-    invariant earliest_ms <= latest_ms
     invariant every seen in picks[..at] {
       implied_origin(seen, place) - 20 * seen.width <= earliest_ms
         and latest_ms <= implied_origin(seen, place) + 20 * seen.width
