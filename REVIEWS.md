@@ -1,4 +1,6 @@
 # Reviews
+Each describes the program at the commit that it names. The cases in quakes 7809, 6884, 18, 6691 and
+272, and the misplaced `★` in quake 8, have since been dealt with, and are tests in src/view.tests.
 
 ## 2027-01-06, at a709cd1
 
