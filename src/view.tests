@@ -1,46 +1,16 @@
-// A Session runs the view with no terminal.
 import ./app { Action }
 import ./doubt
 import ./earth { Phase, Place }
 import ./locate { Fit, Pick, Source }
 import ./network { StationIndex }
 import ./perfect
+import ./play/player {
+  Player, app_after, closest_zoom, down, end, escape, home, left, right, screen_after, shift_right,
+  up,
+}
 import ./quake { Quake, QuakeNumber }
 import ./scene { Cell, Scene, Shot, ms_of, text_of, words_after }
 import ./timeline { Zoom }
-
-const up = "\x1b[A"
-const down = "\x1b[B"
-const right = "\x1b[C"
-const left = "\x1b[D"
-const shift_right = "\x1b[1;2C"
-const escape = "\x1b"
-const home = "\x1b[H"
-const end = "\x1b[F"
-const closest_zoom = "++++++"
-
-type Player { screen: Screen, session: ui.Session }
-
-fn Player.new(take app: App = App(1), size: (Int, Int) = (80, 24)) -> Player {
-  Player { screen: Screen { app }, session: ui.Session.new(size) }
-}
-
-// Returns the screen after these keys are typed.
-fn Player.press(edit self, typed: Str) -> Frame {
-  @session.send_keys(typed)
-  @session.render((edit provider) => with ui.View = edit provider { show(edit @screen) })
-}
-
-fn screen_after(typed: Str) -> Text {
-  var player = Player()
-  player.press(typed).text()
-}
-
-fn app_after(typed: Str) -> App {
-  var player = Player()
-  _ = player.press(typed)
-  player.screen.app
-}
 
 test "the first screen shows every station's whole record" {
   screen = screen_after("")
@@ -176,14 +146,6 @@ test "zooming and resizing never shift a pick" (zooms: List<Zoom>, extra_columns
   }
 }
 
-// Puts the cursor on a true arrival, or some samples after it, and presses the key for its phase.
-fn Player.pick(edit self, station: StationIndex, phase: Phase, late: Int = 0) -> Text {
-  quake = Quake(@screen.app.number)
-  sample = perfect.pick(quake.source, quake.stations[station], phase).sample + late
-  @screen.app.apply(:move_to(sample), 40)
-  @press("{station + 1}{phase.name}").text()
-}
-
 // Quake 19 is so near station 4 that P ends one column of the whole record, and S ends the next.
 test "x erases the pick that the cursor is on, however near the other is in time" {
   var player = Player(App(19))
@@ -260,18 +222,6 @@ test "a mirror image is flagged until a station off the line is picked" {
 
   expect player.press("").text().contains("UNSURE: FAR PLACES FIT TOO")
   expect player.pick(4, :p).contains("LOCATED")
-}
-
-// Marks P and then S at the first few stations, at times in hundredths of a second.
-fn Player.mark_times(edit self, times: [(Int, Int)]) -> Text {
-  for station, (p, s) in times {
-    for (phase, time) in [(Phase.p, p), (Phase.s, s)] {
-      @screen.app.apply(:move_to(time / 2), 40)
-      _ = @press("{station + 1}{phase.name}")
-    }
-  }
-
-  @press("").text()
 }
 
 fn flag_count(screen: Str) -> Int { screen.lines().count(line => line.starts_with("~")) }
@@ -471,22 +421,8 @@ test "the advice names the lowest-numbered station whose S isn't after its P" {
 // Quake 8's arrivals.
 const the_ten = [(3016, 4514), (2220, 3150), (1578, 2050), (1680, 2224), (2676, 3930)]
 
-// Marks these at the closest zoom, which leaves the cursor on the last of them.
-fn Player.with_times(times: [(Int, Int)], number: QuakeNumber = 8) -> Player {
-  var player = Player(App(number))
-  _ = player.press(closest_zoom)
-  _ = player.mark_times(times)
-  player
-}
-
 // Station 5's S is 3 s late.
 fn Player.with_late_s() -> Player { Player.with_times(the_ten[..4] + [(2676, 4230)]) }
-
-// Types some keys, and expects each of these on the screen.
-fn Player.sees(edit self, typed: Str, wanted: [Str]) {
-  screen = @press(typed).text()
-  for text in wanted { expect screen.contains(text) }
-}
 
 test "grading a bad pick down lets the others show its error, and g comes round to good" {
   var player = Player.with_late_s()
@@ -547,12 +483,6 @@ test "an S that isn't after its P is in doubt at any grade, until it's set aside
   player.screen.app.apply(:move_to(668 / 2), 40)
   player.sees("4gg", ["UNSURE: S MUST FOLLOW P", "○"])
   player.sees("a", ["LOCATED", "within 3 km", "152 km E, 36 km N", "×-1.24○"])
-}
-
-// Puts the cursor at a time in hundredths of a second, and then does what `sees` does.
-fn Player.sees_at(edit self, time: Int, typed: Str, wanted: [Str]) {
-  @screen.app.apply(:move_to(time / 2), 40)
-  @sees(typed, wanted)
 }
 
 fn asks_about(station: Int) -> List<Text> {
@@ -685,12 +615,6 @@ test "no key changes the exercise while the table is open, and t, Esc or q close
 
   expect player.press(each("t", escape, "q")).runs() == closed and player.screen.app == app
   expect not player.session.has_quit()
-}
-
-// The whole screen at 80 by 24 after these keys.
-fn Player.shot(edit self, typed: Str) -> Shot {
-  _ = @press(typed)
-  Scene { number: @screen.app.number }.shoot_app(@screen.app, @screen.dialog)
 }
 
 test "each station has its S minus P time and radius while it's selected, at any zoom" {
