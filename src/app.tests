@@ -1,12 +1,12 @@
 import ./locate { Grade }
-import ./scene { Scene }
+import ./scene { Scene, trace_columns }
 
 type Actions = List<Action> where it.size <= 12
 
-const columns = 40
-
 fn App.mark_at(edit self, station: StationIndex, phase: Phase, sample: Sample) {
-  for action in [Action.select(station), :move_to(sample), :mark(phase)] { @apply(action, columns) }
+  for action in [Action.select(station), :move_to(sample), :mark(phase)] {
+    @apply(action, trace_columns)
+  }
 }
 
 test "a new pick replaces the old one, which no longer counts" {
@@ -24,10 +24,10 @@ test "erasing takes the selected station's pick that's nearest the cursor" {
   app.mark_at(0, :p, 500)
   app.mark_at(0, :s, 900)
   app.mark_at(1, :p, 800)
-  for action in [Action.select(0), :erase] { app.apply(action, columns) }
+  for action in [Action.select(0), :erase] { app.apply(action, trace_columns) }
   expect app.pick(0, :s) is none and app.pick(0, :p)?.sample == 500
 
-  for _ in 0..2 { app.apply(:erase, columns) }
+  for _ in 0..2 { app.apply(:erase, trace_columns) }
   expect app.fit.picks.size == 1 and app.pick(1, :p)?.sample == 800
   expect app.predicted_ms(1, :p) is none
 }
@@ -37,7 +37,7 @@ test "of two picks in one column, erasing takes the one that's nearer in time" {
   var app = App(1)
   app.mark_at(0, :p, 510)
   app.mark_at(0, :s, 590)
-  for action in [Action.move_to(cursor), :erase] { app.apply(action, columns) }
+  for action in [Action.move_to(cursor), :erase] { app.apply(action, trace_columns) }
   expect app.fit.picks.map(pick => pick.phase) == [kept]
 }
 
@@ -53,8 +53,8 @@ test "the picks are a plain model's, and the fit has just those in use" (
 
   for action in actions {
     (station, cursor) = (app.selected, app.timeline.cursor)
-    scale = app.timeline.window(columns).scale
-    app.apply(action, columns)
+    scale = app.timeline.window(trace_columns).scale
+    app.apply(action, trace_columns)
     if action is :mark(phase) {
       model[(station, phase)] = Pick {
         station: app.stations()[station],

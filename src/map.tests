@@ -3,7 +3,7 @@ import ./circle { Dot }
 import ./locate { Pick }
 import ./perfect
 import ./quake { Quake, QuakeNumber }
-import ./scene { Scene, Shot }
+import ./scene { Scene, Shot, trace_columns }
 
 type Rows = Int where 14 <= it <= 130
 type PickCount = Int where 1 <= it <= 10
@@ -12,10 +12,10 @@ type PickCount = Int where 1 <= it <= 10
 fn with_picks(number: QuakeNumber, count: Int) -> App {
   quake = Quake(number)
   var app = App(number)
-  for _ in 0..6 { app.apply(:zoom(:closer), 40) }
+  for _ in 0..6 { app.apply(:zoom(:closer), trace_columns) }
   for at, pick in perfect.picks(quake.source, quake.stations)[..count] {
     for action in [Action.select(at / 2), :move_to(pick.sample), :mark(pick.phase)] {
-      app.apply(action, 40)
+      app.apply(action, trace_columns)
     }
   }
 
@@ -257,7 +257,7 @@ test "the circles change nothing on the screen but the cells of the map that the
 ) {
   hidden = Scene { ..scene, aside: each(scene.aside, none), shows_circles: false }.shoot()
   var exercise = copy hidden.app
-  exercise.apply(:toggle_circles, 40)
+  exercise.apply(:toggle_circles, trace_columns)
   var shown = scene.shoot_app(exercise)
   left = scene.columns - 1 - 2 * shown.layout.map_rows
   for row, cells in shown.chart() {

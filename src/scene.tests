@@ -14,6 +14,11 @@ import ./quake { Quake, QuakeNumber }
 import ./record { Sample }
 import ./view { Dialog, Screen }
 
+// How wide the traces are at 80 by 24, for a test that applies an action with no screen.
+pub const trace_columns = 40
+
+expect Layout.of_screen(80, 24)?.trace_columns == trace_columns
+
 // What the student did about one arrival. `off` is in samples.
 pub type Attempt = exact | skipped | off(i8)
 
@@ -78,11 +83,11 @@ pub fn Scene.shoot_with(self, picks: [Pick]) -> Shot {
   quake = Quake(@number)
   var exercise = app.with_picks(App(@number), picks)
   arrival = perfect.pick(quake.source, quake.stations[@selected], @cursor.0)
-  exercise.apply(:select(@selected), 40)
-  exercise.apply(:move_to(moved(arrival.sample, @cursor.1)), 40)
-  for _ in 0..@zooms { exercise.apply(:zoom(:closer), 40) }
-  if @is_revealed { exercise.apply(:toggle_answer, 40) }
-  if @shows_circles { exercise.apply(:toggle_circles, 40) }
+  exercise.apply(:select(@selected), trace_columns)
+  exercise.apply(:move_to(moved(arrival.sample, @cursor.1)), trace_columns)
+  for _ in 0..@zooms { exercise.apply(:zoom(:closer), trace_columns) }
+  if @is_revealed { exercise.apply(:toggle_answer, trace_columns) }
+  if @shows_circles { exercise.apply(:toggle_circles, trace_columns) }
   @shoot_app(exercise)
 }
 

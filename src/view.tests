@@ -2,14 +2,12 @@ import ./app { Action }
 import ./doubt
 import ./earth { Phase, Place }
 import ./locate { Fit, Pick, Source }
-import ./network { StationIndex }
-import ./perfect
 import ./play/player {
-  Player, app_after, closest_zoom, down, end, escape, home, left, right, screen_after, shift_right,
-  up,
+  Pair, Player, StationNumber, app_after, closest_zoom, down, end, escape, home, left,
+  quake_8_arrivals, quake_11_arrivals, right, screen_after, shift_right, up,
 }
 import ./quake { Quake, QuakeNumber }
-import ./scene { Cell, Scene, Shot, ms_of, text_of, words_after }
+import ./scene { Cell, Scene, Shot, ms_of, text_of, trace_columns, words_after }
 import ./timeline { Zoom }
 
 test "the first screen shows every station's whole record" {
@@ -52,7 +50,7 @@ test "every key in the README does what it says there" {
   // From here, each of those actions leads somewhere else.
   start = app_after("2L++pl")
   var wanted = copy start
-  wanted.apply(action, 40)
+  wanted.apply(action, trace_columns)
   expect wanted != start
   for key in typed.split(' ') {
     var player = Player(start)
@@ -149,7 +147,7 @@ test "zooming and resizing never shift a pick" (zooms: List<Zoom>, extra_columns
 // Quake 19 is so near station 4 that P ends one column of the whole record, and S ends the next.
 test "x erases the pick that the cursor is on, however near the other is in time" {
   var player = Player(App(19))
-  for phase in Phase.all { _ = player.pick(3, phase) }
+  for phase in Phase.all { player.mark(4, phase, player.onset(4, phase)) }
   lines = player.press(home + "llll").text().lines()
   heading = lines.first_where(line => line.starts_with(" Sta 4")) else panic("there's no lane")
   axis = lines.first_where(line => line.starts_with("seconds")) else panic("there's no axis")
@@ -185,12 +183,19 @@ test "the map is in doubt until there are enough picks, and they're narrow enoug
   (zoom, banner) = each((closest_zoom, "LOCATED"), ("", "Places up to 18 km away fit."))
   var player = Player()
   expect player.press(zoom).text().contains("UNSURE: TOO FEW PICKS")
-  expect player.pick(0, :p).contains("You have 1 from 1.")
-  expect player.pick(0, :s).contains("UNSURE: TOO FEW PICKS")
-  expect player.pick(1, :p).contains("UNSURE: TOO FEW PICKS")
-  expect player.pick(1, :s).contains("You have 4 from 2.")
-  for station in 2..5 { _ = player.pick(station, :p) }
-  screen = player.pick(4, :s)
+  for (station, phase, wanted) in [
+    (1, Phase.p, "You have 1 from 1."),
+    (1, :s, "UNSURE: TOO FEW PICKS"),
+    (2, :p, "UNSURE: TOO FEW PICKS"),
+    (2, :s, "You have 4 from 2."),
+  ] {
+    player.mark(station, phase, player.onset(station, phase))
+    player.sees([wanted])
+  }
+
+  for station in 3..=5 { player.mark(station, :p, player.onset(station, :p)) }
+  player.mark(5, :s, player.onset(5, :s))
+  screen = player.press("").text()
   expect screen.contains(banner) and screen.contains("UNSURE") == (banner != "LOCATED")
 }
 
@@ -198,40 +203,35 @@ test "a bad pick brings the doubt back, and erasing it clears that" {
   zoom = each(closest_zoom, "")
   var player = Player()
   _ = player.press(zoom)
-  for station in 0..5 {
-    for phase in Phase.all { _ = player.pick(station, phase) }
-  }
+  player.mark_pairs(player.onsets())
 
   // This station's S is less than 5 s after its P.
   (phase, banner, coarse_km) =
     each((Phase.s, "UNSURE: PICKS DISAGREE", 18), (Phase.p, "UNSURE: S MUST FOLLOW P", 17))
   cleared = if zoom == closest_zoom { "LOCATED" } else { "Places up to {coarse_km} km away fit." }
-  expect player.pick(2, phase, late: 250).contains(banner)
-  expect player.press("x").text().contains(cleared)
+  player.mark(3, phase, player.onset(3, phase) + 5s)
+  player.sees([banner])
+  player.sees_after("x", [cleared])
 }
 
-// Its first four stations stand in a line.
-const mirrored_quake = 8
-
+// Quake 8's first four stations stand in a line.
 test "a mirror image is flagged until a station off the line is picked" {
-  var player = Player(App(mirrored_quake))
-  _ = player.press(closest_zoom)
-  for station in 0..4 {
-    for phase in Phase.all { _ = player.pick(station, phase) }
-  }
-
-  expect player.press("").text().contains("UNSURE: FAR PLACES FIT TOO")
-  expect player.pick(4, :p).contains("LOCATED")
+  var player = Player.zoomed_in(8)
+  player.mark_pairs(player.onsets()[..4])
+  player.sees(["UNSURE: FAR PLACES FIT TOO"])
+  player.mark(5, :p, player.onset(5, :p))
+  player.sees(["LOCATED"])
 }
 
 fn flag_count(screen: Str) -> Int { screen.lines().count(line => line.starts_with("~")) }
 
 // The columns of the whole record that hold quake 1910's arrivals.
-const coarse_times = [(2400, 3400), (2000, 2800), (2200, 3200)]
+const quake_1910_columns = [(24.00s, 34.00s), (20.00s, 28.00s), (22.00s, 32.00s)]
 
 test "picks that are made zoomed out leave a quake and its mirror image in doubt" {
   var player = Player(App(1910))
-  screen = player.mark_times(coarse_times)
+  player.mark_pairs(quake_1910_columns)
+  screen = player.press("").text()
   expect screen.contains("UNSURE: FAR PLACES FIT TOO") and screen.contains("up to 156 km")
   expect screen.contains("? 117 km E, 171 km N") and screen.contains("origin 8.81 s")
   expect flag_count(screen) == 6 and screen.contains("Zoom in, mark ~ picks again.")
@@ -244,7 +244,7 @@ test "picks that are made zoomed out leave a quake and its mirror image in doubt
 
 test "zooming in or resizing afterward makes coarse picks no better" {
   var player = Player(App(1910))
-  _ = player.mark_times(coarse_times)
+  player.mark_pairs(quake_1910_columns)
   zoomed = player.press(closest_zoom).text()
   player.session.resize((160, 48))
   for screen in [zoomed, player.press("").text()] {
@@ -255,10 +255,8 @@ test "zooming in or resizing afterward makes coarse picks no better" {
 }
 
 test "a pick that's marked again takes the width of that moment" {
-  var player = Player(App(8))
-  _ = player.press(closest_zoom)
-  _ = player.mark_times(the_ten)
-  player.screen.app.apply(:move_to(3016 / 2), 40)
+  var player = Player.with_pairs(8, quake_8_arrivals)
+  player.move_to(30.16s)
   for (typed, column, banner, distance, flags) in [
     ("1", "0.02", "LOCATED", "within 4 km", 0),
     ("----p", "0.50", "LOCATED", "within 4 km", 0),
@@ -280,9 +278,10 @@ type Zooms = Int where 0 <= it <= 7
 data Sight { extra_columns: u8, zooms: Zooms }
 
 // Returns the time that a column then covers, going by the title.
-fn Player.look(edit self, sight: Sight) -> Int {
+fn Player.look(edit self, sight: Sight) -> Duration {
   @session.resize((80 + Int(sight.extra_columns), 24))
-  ms_of(words_after(@press("0" + "+".repeat(sight.zooms)).text(), "cursor")[2])
+  screen = @press("0" + "+".repeat(sight.zooms)).text()
+  Duration.from_ms(ms_of(words_after(screen, "cursor")[2]))
 }
 
 // A plain model of which places fit. `widths_ms` is for P and then S at each station in turn.
@@ -322,14 +321,14 @@ fn has_origin_within_widths(picks: [(Pick, Int)], epicenter: Place) -> Bool {
 
 test "the places that fit allow for the zoom that each pick was last marked at" (
   number: QuakeNumber,
-  marks: [(StationIndex, Phase, i8, Sight); 4],
+  marks: [(StationNumber, Phase, i8, Sight); 4],
   last: Sight,
 ) {
   var player = Player(app.with_picks(App(number), Scene { number }.picks()))
   var widths_ms = List.filled(10, 20)
   for (station, phase, late, sight) in marks {
-    widths_ms[2 * station + Int(phase)] = player.look(sight)
-    _ = player.pick(station, phase, late: Int(late) / 4)
+    widths_ms[2 * (station - 1) + Int(phase)] = player.look(sight).ms()
+    player.mark(station, phase, player.onset(station, phase) + Int(late) / 4 * 20ms)
     expect_places_that_fit(player.screen.app, widths_ms)
   }
 
@@ -338,18 +337,18 @@ test "the places that fit allow for the zoom that each pick was last marked at" 
   expect player.screen.app.fit == fit
 }
 
-// Each is within half a column of its arrival, once the origin time has taken up what they share.
+// A pick at the start of the right column is within its width of its arrival, which is all that
+// `doubt.truth_fits` needs.
 test "six picks in the right columns never rule out the truth, at any zoom" (
   number: QuakeNumber,
   sights: [Sight; 3],
 ) {
   quake = Quake(number)
   var player = Player(App(number))
-  for station, sight in sights {
-    scale = player.look(sight) / 20
+  for index, sight in sights {
+    (station, column) = (index + 1, player.look(sight))
     for phase in Phase.all {
-      onset = perfect.pick(quake.source, quake.stations[station], phase).sample
-      _ = player.pick(station, phase, late: -(onset % scale))
+      player.mark(station, phase, player.onset(station, phase).round_down(column))
       expect doubt.is_plausible(player.screen.app.fit, quake.source.epicenter)
     }
   }
@@ -366,46 +365,46 @@ test "picks at both ends of the right columns leave the truth fitting, at any gr
   _ = player.press("1" + right.repeat(7) + "p" + right.repeat(4) + "s")
   _ = player.press("2" + end + left.repeat(37) + "p" + right + "s")
   _ = player.press("3" + home + right.repeat(8) + "p" + right.repeat(5) + "s")
-  picks = player.screen.app.picks
-  expect picks.map(pick => 2 * pick.sample) == [1400, 2200, 598, 798, 1600, 2600]
+  times = player.screen.app.picks.map(pick => pick.sample * 20ms)
+  expect times == [14.00s, 22.00s, 5.98s, 7.98s, 16.00s, 26.00s]
 
   wanted = ["UNSURE: FAR PLACES FIT TOO", "up to 44 km", "? 44 km E, 74 km N", "origin 3.73 s"]
   truth = Place { east: 28, north: 66 }
-  player.sees("", wanted)
+  player.sees(wanted)
   expect Quake(7809).source.epicenter == truth and is_solid_at(player.shot(""), truth)
 
-  for at, pick in picks {
-    player.screen.app.apply(:move_to(pick.sample), 40)
+  for at, time in times {
+    player.move_to(time)
     _ = player.press("{at / 2 + 1}gg")
   }
 
   expect player.press("").text().count("○") == 6
-  player.sees("", wanted)
+  player.sees(wanted)
   expect is_solid_at(player.shot(""), truth)
 }
 
-test "so do picks at both ends of columns that are a second wide" {
+test "picks at both ends of the right one-second columns leave the truth fitting" {
   var player = Player(App(6884))
-  player.sees("+", ["1.00 s a column"])
-  _ = player.mark_times([(2500, 3998), (1800, 2798), (2900, 4698)])
-  player.sees("", ["UNSURE: FAR PLACES FIT TOO", "up to 16 km", "? 111 km E, 165 km N"])
+  player.sees_after("+", ["1.00 s a column"])
+  player.mark_pairs([(25.00s, 39.98s), (18.00s, 27.98s), (29.00s, 46.98s)])
+  player.sees(["UNSURE: FAR PLACES FIT TOO", "up to 16 km", "? 111 km E, 165 km N"])
 
   truth = Place { east: 109, north: 150 }
   expect Quake(6884).source.epicenter == truth and is_solid_at(player.shot(""), truth)
 }
 
-test "an S that isn't after its P is never LOCATED, however well the picks fit" {
-  var player = Player(App(11))
-  _ = player.press(closest_zoom)
-  times = [(3392, 5458), (2160, 3346), (2842, 4514), (670, each(668, 670)), (2348, 3668)]
-  screen = player.mark_times(times)
-  expect screen.contains("UNSURE: S MUST FOLLOW P") and screen.contains("At station 4,")
-  expect screen.contains("? 153 km E, 34 km N")
+// Quake 11's arrivals, but with station 4's S at this time. Its P is at 6.70 s.
+fn Player.with_early_s(time: Duration) -> Player {
+  var pairs = copy quake_11_arrivals
+  pairs[3].1 = time
+  Player.with_pairs(11, pairs)
+}
 
-  player.screen.app.apply(:move_to(792 / 2), 40)
-  mended = player.press("4s").text()
-  expect mended.contains("LOCATED") and mended.contains("within 3 km")
-  expect mended.contains("+ 152 km E, 36 km N")
+test "an S that isn't after its P is never LOCATED, however well the picks fit" {
+  var player = Player.with_early_s(each(6.68s, 6.70s))
+  player.sees(["UNSURE: S MUST FOLLOW P", "At station 4,", "? 153 km E, 34 km N"])
+  player.mark(4, :s, 7.92s)
+  player.sees(["LOCATED", "within 3 km", "+ 152 km E, 36 km N"])
 }
 
 test "the advice names the lowest-numbered station whose S isn't after its P" {
@@ -418,49 +417,48 @@ test "the advice names the lowest-numbered station whose S isn't after its P" {
   expect player.press("5x").text().contains("UNSURE: TOO FEW PICKS")
 }
 
-// Quake 8's arrivals.
-const the_ten = [(3016, 4514), (2220, 3150), (1578, 2050), (1680, 2224), (2676, 3930)]
-
 // Station 5's S is 3 s late.
-fn Player.with_late_s() -> Player { Player.with_times(the_ten[..4] + [(2676, 4230)]) }
+fn Player.with_late_s() -> Player {
+  Player.with_pairs(8, quake_8_arrivals[..4] + [(26.76s, 42.30s)])
+}
 
 test "grading a bad pick down lets the others show its error, and g comes round to good" {
   var player = Player.with_late_s()
   first = player.press("").runs()
-  player.sees("", ["UNSURE: PICKS DISAGREE", "51 km E, 145 km N", "origin 7.97", "S+1.63●"])
-  player.sees("g", ["LOCATED", "within 8 km", "52 km E, 140 km N", "origin 8.64", "S+2.39◐"])
-  player.sees("g", ["LOCATED", "within 5 km", "53 km E, 137 km N", "origin 9.08", "S+2.84○"])
+  player.sees(["UNSURE: PICKS DISAGREE", "51 km E, 145 km N", "origin 7.97", "S+1.63●"])
+  player.sees_after("g", ["LOCATED", "within 8 km", "52 km E, 140 km N", "origin 8.64", "S+2.39◐"])
+  player.sees_after("g", ["LOCATED", "within 5 km", "53 km E, 137 km N", "origin 9.08", "S+2.84○"])
   expect player.press("g").runs() == first
 }
 
 test "a coarse pick that's graded down needn't widen the doubt, and keeps its flag" {
-  var player = Player.with_times(the_ten)
-  player.screen.app.apply(:move_to(3016 / 2), 40)
+  var player = Player.with_pairs(8, quake_8_arrivals)
+  player.move_to(30.16s)
   same = ["2.00 s a column", "53 km E, 136 km N"]
-  player.sees("10p", same + ["UNSURE: FAR PLACES FIT TOO", "up to 13 km", "~P+0.00●"])
-  player.sees("g", same + ["LOCATED", "within 7 km", "~P+0.00◐"])
-  player.sees("g", same + ["LOCATED", "within 4 km", "~P+0.00○"])
-  player.sees("a", same + ["LOCATED", "within 5 km", "~×+0.00○"])
+  player.sees_after("10p", same + ["UNSURE: FAR PLACES FIT TOO", "up to 13 km", "~P+0.00●"])
+  player.sees_after("g", same + ["LOCATED", "within 7 km", "~P+0.00◐"])
+  player.sees_after("g", same + ["LOCATED", "within 4 km", "~P+0.00○"])
+  player.sees_after("a", same + ["LOCATED", "within 5 km", "~×+0.00○"])
 }
 
 test "picks that are all poor give the same place, with more doubt" {
-  var player = Player.with_times(the_ten)
-  for station, (p, s) in the_ten {
+  var player = Player.with_pairs(8, quake_8_arrivals)
+  for station, (p, s) in quake_8_arrivals {
     for time in [p, s] {
-      player.screen.app.apply(:move_to(time / 2), 40)
+      player.move_to(time)
       _ = player.press("{station + 1}gg")
     }
   }
 
   expect player.press("").text().count("○") == 10
-  player.sees("", ["UNSURE: FAR PLACES FIT TOO", "up to 15 km", "53 km E, 136 km N"])
+  player.sees(["UNSURE: FAR PLACES FIT TOO", "up to 15 km", "53 km E, 136 km N"])
 }
 
 test "a pick that's aside stays on its trace, and can be graded, brought back or marked again" {
   var player = Player.with_late_s()
   first = player.press("").runs()
   poor = player.press("gg").runs()
-  player.sees("ga", ["LOCATED", "within 5 km", "53 km E, 136 km N", "origin 9.19", "×+3.00●"])
+  player.sees_after("ga", ["LOCATED", "within 5 km", "53 km E, 136 km N", "origin 9.19", "×+3.00●"])
   aside = player.press("").text()
   expect aside.contains("┃") and aside.contains("S picked 42.30")
   expect player.press("gg").text() == aside.replace("×+3.00●", "×+3.00○")
@@ -469,20 +467,19 @@ test "a pick that's aside stays on its trace, and can be graded, brought back or
 }
 
 test "A sets a whole station aside if any of its picks is in use, and otherwise brings it back" {
-  var player = Player.with_times(the_ten)
-  player.sees("a", ["LOCATED", "within 5 km", "▲5"])
-  player.sees("A", ["UNSURE: FAR PLACES FIT TOO", "up to 68 km", "△5"])
+  var player = Player.with_pairs(8, quake_8_arrivals)
+  player.sees_after("a", ["LOCATED", "within 5 km", "▲5"])
+  player.sees_after("A", ["UNSURE: FAR PLACES FIT TOO", "up to 68 km", "△5"])
   expect player.press("").text().count("×") == 2
-  player.sees("A", ["LOCATED", "within 4 km", "53 km E, 136 km N", "▲5"])
+  player.sees_after("A", ["LOCATED", "within 4 km", "53 km E, 136 km N", "▲5"])
   expect player.press("").text().count("×") == 0
 }
 
 test "an S that isn't after its P is in doubt at any grade, until it's set aside" {
-  times = [(3392, 5458), (2160, 3346), (2842, 4514), (670, 668), (2348, 3668)]
-  var player = Player.with_times(times, 11)
-  player.screen.app.apply(:move_to(668 / 2), 40)
-  player.sees("4gg", ["UNSURE: S MUST FOLLOW P", "○"])
-  player.sees("a", ["LOCATED", "within 3 km", "152 km E, 36 km N", "×-1.24○"])
+  var player = Player.with_early_s(6.68s)
+  player.move_to(6.68s)
+  player.sees_after("4gg", ["UNSURE: S MUST FOLLOW P", "○"])
+  player.sees_after("a", ["LOCATED", "within 3 km", "152 km E, 36 km N", "×-1.24○"])
 }
 
 fn asks_about(station: Int) -> List<Text> {
@@ -490,36 +487,49 @@ fn asks_about(station: Int) -> List<Text> {
 }
 
 test "a lone S that's taken for a P isn't LOCATED at the mirror image" {
-  var player = Player.with_times([(1074, 1682), (1366, 2184), (2048, 3354), (2810, 4660)], 6691)
-  player.sees_at(2550, "5p", asks_about(5) + ["? 28 km E, 44 km N"])
-  player.sees("xs", asks_about(5) + ["? 27 km E, 144 km N"])
-  player.sees_at(1580, "p", ["LOCATED", "within 3 km", "+ 27 km E, 144 km N"])
-  player.sees("a", asks_about(5))
-  player.sees("a", ["LOCATED"])
-  player.sees_at(2550, "a", ["LOCATED", "within 4 km"])
+  var player = Player.with_pairs(6691, [
+    (10.74s, 16.82s),
+    (13.66s, 21.84s),
+    (20.48s, 33.54s),
+    (28.10s, 46.60s),
+  ])
+  player.mark(5, :p, 25.50s)
+  player.sees(asks_about(5) + ["? 28 km E, 44 km N"])
+  player.sees_after("xs", asks_about(5) + ["? 27 km E, 144 km N"])
+  player.mark(5, :p, 15.80s)
+  player.sees(["LOCATED", "within 3 km", "+ 27 km E, 144 km N"])
+  player.sees_after("a", asks_about(5))
+  player.sees_after("a", ["LOCATED"])
+  player.move_to(25.50s)
+  player.sees_after("a", ["LOCATED", "within 4 km"])
 }
 
 test "the advice names the lowest-numbered station whose lone pick could be the other wave" {
-  var player = Player.with_times([(928, 1350)], 18)
-  player.sees_at(830, "2p", ["UNSURE: TOO FEW PICKS"])
-  player.sees_at(1280, "3p", asks_about(3))
-  player.sees_at(886, "p", asks_about(2))
+  var player = Player.with_pairs(18, [(9.28s, 13.50s)])
+  player.mark(2, :p, 8.30s)
+  player.sees(["UNSURE: TOO FEW PICKS"])
+  player.mark(3, :p, 12.80s)
+  player.sees(asks_about(3))
+  player.mark(3, :p, 8.86s)
+  player.sees(asks_about(2))
 
   // The order of marking makes no difference.
-  player.sees_at(830, "2p", asks_about(2))
-  player.sees_at(1280, "3s", ["LOCATED", "within 3 km", "+ 137 km E, 157 km N"])
+  player.mark(2, :p, 8.30s)
+  player.sees(asks_about(2))
+  player.mark(3, :s, 12.80s)
+  player.sees(["LOCATED", "within 3 km", "+ 137 km E, 157 km N"])
 }
 
 test "with a mirror image off the map, the advice and the help say that only the map counts" {
-  var player = Player.with_times([], 272)
-  for (station, p, s) in [(1, 2422, 3826), (3, 1902, 2934), (5, 2276, 3574)] {
-    player.sees_at(p, "{station}p", [])
-    player.sees_at(s, "s", [])
+  var player = Player.zoomed_in(272)
+  for (station, p, s) in [(1, 24.22s, 38.26s), (3, 19.02s, 29.34s), (5, 22.76s, 35.74s)] {
+    player.mark(station, :p, p)
+    player.mark(station, :s, s)
   }
 
-  player.sees("", ["LOCATED", "+ 123 km E, 94 km N"])
-  player.sees("", ["Every place on the map that", "fits is within 6 km of the +."])
-  player.sees("?", ["Every quake is on the map"])
+  player.sees(["LOCATED", "+ 123 km E, 94 km N"])
+  player.sees(["Every place on the map that", "fits is within 6 km of the +."])
+  player.sees_after("?", ["Every quake is on the map"])
 }
 
 test "g, a and A do nothing at a station with no picks" {
@@ -534,11 +544,11 @@ test "with its only pick aside the map is dark again, but q and n still ask firs
   var player = Player(App(8))
   dark = chart_of(player.screen.app)
   expect player.press("p").text().count("█") > 28 * 13
-  player.sees("a", ["UNSURE: TOO FEW PICKS", "1 pick is aside."])
+  player.sees_after("a", ["UNSURE: TOO FEW PICKS", "1 pick is aside."])
   expect chart_of(player.screen.app) == dark
 
   aside = player.press("").runs()
-  player.sees(each("q", "n"), ["Your picks will be lost"])
+  player.sees_after(each("q", "n"), ["Your picks will be lost"])
   expect player.press(escape).runs() == aside and not player.session.has_quit()
   _ = player.press("xq")
   expect player.session.has_quit()
@@ -567,13 +577,10 @@ test "a pick that's aside leaves the map and the predictions as if it were erase
 
 // Station 3's P is early, and station 5's S is late and poor.
 fn Player.with_two_picks() -> Player {
-  var player = Player(App(8))
-  _ = player.press(closest_zoom)
-  for (typed, time) in [("3p", 1536), ("5sgg", 4230)] {
-    player.screen.app.apply(:move_to(time / 2), 40)
-    _ = player.press(typed)
-  }
-
+  var player = Player.zoomed_in(8)
+  player.mark(3, :p, 15.36s)
+  player.mark(5, :s, 42.30s)
+  _ = player.press("gg")
   player
 }
 
@@ -618,7 +625,7 @@ test "no key changes the exercise while the table is open, and t, Esc or q close
 }
 
 test "each station has its S minus P time and radius while it's selected, at any zoom" {
-  var player = Player.with_times(the_ten)
+  var player = Player.with_pairs(8, quake_8_arrivals)
   _ = player.press(each("", "--", "0"))
   for station, (time, km) in [
     ("14.98", 125),
@@ -632,23 +639,22 @@ test "each station has its S minus P time and radius while it's selected, at any
 }
 
 test "the figures follow the picks, down to a radius of 0, and go when S isn't after P" {
-  var player = Player(App(11))
-  _ = player.press(closest_zoom + "4")
-  for (typed, time, figures) in [
-    ("p", 670, ""),
-    ("s", 792, "S-P 1.22 s radius 2 km"),
-    ("s", 788, "S-P 1.18 s radius 0 km"),
-    ("s", 670, ""),
+  var player = Player.zoomed_in(11)
+  for (phase, time, figures) in [
+    (Phase.p, 6.70s, ""),
+    (Phase.s, 7.92s, "S-P 1.22 s radius 2 km"),
+    (Phase.s, 7.88s, "S-P 1.18 s radius 0 km"),
+    (Phase.s, 6.70s, ""),
   ] {
-    player.screen.app.apply(:move_to(time / 2), 40)
-    expect player.shot(typed).figures(3) == figures
+    player.mark(4, phase, time)
+    expect player.shot("").figures(3) == figures
   }
 
-  player.sees("", ["UNSURE: S MUST FOLLOW P"])
+  player.sees(["UNSURE: S MUST FOLLOW P"])
 }
 
 test "the largest figures fit beside the trace" {
-  var player = Player.with_times([(0, 7998)])
+  var player = Player.with_pairs(8, [(0.00s, 79.98s)])
   expect player.shot("").figures(0) == "S-P 79.98 s radius 672 km"
 }
 
@@ -670,10 +676,10 @@ fn is_bright_around(shot: Shot, east: Int, north: Int) -> Bool {
 }
 
 test "c draws five circles that meet at the estimate, and takes them away again" {
-  var player = Player.with_times(the_ten)
+  var player = Player.with_pairs(8, quake_8_arrivals)
   before = player.press("").runs()
   expect not has_circles(player.shot(""))
-  player.sees("c", ["LOCATED", "+ 53 km E, 136 km N", "▲1", "▲2", "▲3", "▲4", "▲5"])
+  player.sees_after("c", ["LOCATED", "+ 53 km E, 136 km N", "▲1", "▲2", "▲3", "▲4", "▲5"])
   for station in 1..=5 {
     shot = player.shot("{station}")
     expect cell_at(shot, 53, 136).char == '+' and is_bright_around(shot, 53, 136)
@@ -683,7 +689,7 @@ test "c draws five circles that meet at the estimate, and takes them away again"
 }
 
 test "a circle is drawn as far as the map's edge, and no further" {
-  var player = Player.with_times(the_ten)
+  var player = Player.with_pairs(8, quake_8_arrivals)
   (hidden, first) = (player.shot("1").panel(), player.shot("c"))
   for row in [0, 13] { expect has_bright_line(first.chart()[row]) }
   for row, cells in first.panel() {
@@ -698,7 +704,7 @@ test "a circle is drawn as far as the map's edge, and no further" {
 }
 
 test "a circle goes while one of its picks is aside, and takes no notice of grades" {
-  var player = Player.with_times(the_ten)
+  var player = Player.with_pairs(8, quake_8_arrivals)
   shown = player.shot("c")
   aside = player.shot("a")
   expect aside.figures(4) == "" and has_circles(aside)
@@ -718,7 +724,7 @@ fn lines_of(shot: Shot) -> List<Text> {
 }
 
 test "the reveal puts the star over the circles, and the table keeps c from hiding them" {
-  var player = Player.with_times(the_ten)
+  var player = Player.with_pairs(8, quake_8_arrivals)
   lines = lines_of(player.shot("c"))
   revealed = player.shot("r")
   expect cell_at(revealed, 53, 136).char == '★' and lines_of(revealed) == lines
@@ -729,7 +735,7 @@ test "the reveal puts the star over the circles, and the table keeps c from hidi
 }
 
 test "c leaves the map as it was if there's no circle, or none of it is on the map" {
-  var player = each(Player(App(10)), Player.with_times([(0, 7998)]))
+  var player = each(Player(App(10)), Player.with_pairs(8, [(0.00s, 79.98s)]))
   before = player.press("").runs()
   expect player.press("c").runs() == before and player.screen.app.shows_circles
 }
@@ -737,8 +743,8 @@ test "c leaves the map as it was if there's no circle, or none of it is on the m
 test "the next quake's circles show without another c, unless they're too small" {
   var player = Player(App(10))
   _ = player.press("cn" + closest_zoom)
-  _ = player.mark_times([(3392, 5458), (2160, 3346), (2842, 4514), (670, 792), (2348, 3668)])
-  player.sees("", ["quake 11", "+ 152 km E, 36 km N"])
+  player.mark_pairs(quake_11_arrivals)
+  player.sees(["quake 11", "+ 152 km E, 36 km N"])
   for station in [1, 2, 3, 5] {
     shot = player.shot("{station}")
     expect cell_at(shot, 152, 36).char == '+' and is_bright_around(shot, 152, 36)
@@ -754,7 +760,10 @@ test "the circles start hidden, and that choice carries over to the next quake" 
 
 test "r reveals the true location and arrival times, and hides them again" {
   var player = Player(App(8))
-  for station in 0..5 { _ = player.pick(station, :p, late: 5 * station) }
+  for station in 1..=5 {
+    player.mark(station, :p, player.onset(station, :p) + (station - 1) * 0.1s)
+  }
+
   before = player.press("1").text()
   fit = player.screen.app.fit
   expect not before.contains("★")
@@ -782,14 +791,16 @@ fn lines_by_cursor(shot: Shot) -> List<(Int, Char)> {
 
 test "a star or a prediction shares a pick's line if its printed time is in that column" {
   one_line: List<(Int, Char)> = [(0, '┃')]
+  two_lines: List<(Int, Char)> = [(-1, '┊'), (0, '┃')]
   (station, time, readout, lines) = each(
-    (5, 3930, "S picked 39.30 s predicted 39.30  ★ true 39.30", one_line),
-    (5, 2676, "P picked 26.76 p predicted 26.75  ★ true 26.76", [(-1, '┊'), (0, '┃')]),
-    (4, 2224, "S picked 22.24 s predicted 22.25  ★ true 22.25", one_line),
+    (5, 39.30s, "S picked 39.30 s predicted 39.30  ★ true 39.30", one_line),
+    (5, 26.76s, "P picked 26.76 p predicted 26.75  ★ true 26.76", two_lines),
+    (4, 22.24s, "S picked 22.24 s predicted 22.25  ★ true 22.25", one_line),
   )
 
-  var player = Player.with_times(the_ten)
-  player.sees_at(time, "r{station}", [readout])
+  var player = Player.with_pairs(8, quake_8_arrivals)
+  player.move_to(time)
+  player.sees_after("r{station}", [readout])
   shot = player.shot("")
   expect lines_by_cursor(shot) == lines
   expect text_of(shot.lane(station - 1)[0]).trim().char_count() == 3

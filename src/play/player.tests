@@ -3,10 +3,10 @@ import extra/term_ui as ui
 import extra/tui { Frame }
 import ../app { App }
 import ../earth { Phase }
-import ../network { StationIndex }
 import ../perfect
 import ../quake { Quake, QuakeNumber }
-import ../scene { Scene, Shot }
+import ../record { sample_ms }
+import ../scene { Scene, Shot, trace_columns }
 import ../view { Screen }
 
 pub const up = "\x1b[A"
@@ -19,6 +19,30 @@ pub const home = "\x1b[H"
 pub const end = "\x1b[F"
 pub const closest_zoom = "++++++"
 
+// As on the screen and the keyboard, so it's one more than the station's index.
+pub type StationNumber = Int where 1 <= it <= 5
+
+// A station's P time, and then its S time.
+pub type Pair = (Duration, Duration)
+
+// Its first four stations stand in a line.
+pub const quake_8_arrivals = [
+  (30.16s, 45.14s),
+  (22.20s, 31.50s),
+  (15.78s, 20.50s),
+  (16.80s, 22.24s),
+  (26.76s, 39.30s),
+]
+
+// It's almost right below station 4.
+pub const quake_11_arrivals = [
+  (33.92s, 54.58s),
+  (21.60s, 33.46s),
+  (28.42s, 45.14s),
+  (6.70s, 7.92s),
+  (23.48s, 36.68s),
+]
+
 // A Session runs the view with no terminal.
 pub data Player { screen: Screen, session: ui.Session }
 
@@ -26,11 +50,16 @@ pub fn Player.new(take app: App = App(1), size: (Int, Int) = (80, 24)) -> Player
   Player { screen: Screen { app }, session: ui.Session.new(size) }
 }
 
-// Marks these at the closest zoom, which leaves the cursor on the last of them.
-pub fn Player.with_times(times: [(Int, Int)], number: QuakeNumber = 8) -> Player {
+pub fn Player.zoomed_in(number: QuakeNumber) -> Player {
   var player = Player(App(number))
   _ = player.press(closest_zoom)
-  _ = player.mark_times(times)
+  player
+}
+
+// Marks these at the closest zoom, which leaves the cursor on the last of them.
+pub fn Player.with_pairs(number: QuakeNumber, pairs: [Pair]) -> Player {
+  var player = Player.zoomed_in(number)
+  player.mark_pairs(pairs)
   player
 }
 
@@ -46,36 +75,43 @@ pub fn Player.shot(edit self, typed: Str) -> Shot {
   Scene { number: @screen.app.number }.shoot_app(@screen.app, @screen.dialog)
 }
 
-// Types some keys, and expects each of these on the screen.
-pub fn Player.sees(edit self, typed: Str, wanted: [Str]) {
+// Expects each of these on the screen.
+pub fn Player.sees(edit self, wanted: [Str]) { @sees_after("", wanted) }
+
+pub fn Player.sees_after(edit self, typed: Str, wanted: [Str]) {
   screen = @press(typed).text()
   for text in wanted { expect screen.contains(text) }
 }
 
-// Puts the cursor at a time in hundredths of a second, and then does what `sees` does.
-pub fn Player.sees_at(edit self, time: Int, typed: Str, wanted: [Str]) {
-  @screen.app.apply(:move_to(time / 2), 40)
-  @sees(typed, wanted)
+// Goes straight to a time, which the keys would take many presses and zooms to reach.
+pub fn Player.move_to(edit self, time: Duration) {
+  require time.ms() % sample_ms == 0
+
+  @screen.app.apply(:move_to(time.ms() / sample_ms), trace_columns)
 }
 
-// Puts the cursor on a true arrival, or some samples after it, and presses the key for its phase.
-pub fn Player.pick(edit self, station: StationIndex, phase: Phase, late: Int = 0) -> Text {
-  quake = Quake(@screen.app.number)
-  sample = perfect.pick(quake.source, quake.stations[station], phase).sample + late
-  @screen.app.apply(:move_to(sample), 40)
-  @press("{station + 1}{phase.name}").text()
+// Makes a pick at the present zoom, and leaves its station selected and the cursor on it.
+pub fn Player.mark(edit self, station: StationNumber, phase: Phase, time: Duration) {
+  @move_to(time)
+  _ = @press("{station}{phase.name}")
 }
 
-// Marks P and then S at the first few stations, at times in hundredths of a second.
-pub fn Player.mark_times(edit self, times: [(Int, Int)]) -> Text {
-  for station, (p, s) in times {
-    for (phase, time) in [(Phase.p, p), (Phase.s, s)] {
-      @screen.app.apply(:move_to(time / 2), 40)
-      _ = @press("{station + 1}{phase.name}")
-    }
+// Marks a pair at each station in turn, from the first.
+pub fn Player.mark_pairs(edit self, pairs: [Pair]) {
+  for index, (p, s) in pairs {
+    @mark(index + 1, :p, p)
+    @mark(index + 1, :s, s)
   }
+}
 
-  @press("").text()
+// The time of the first sample at or after a true arrival.
+pub fn Player.onset(self, station: StationNumber, phase: Phase) -> Duration {
+  quake = Quake(@screen.app.number)
+  Duration.from_ms(perfect.pick(quake.source, quake.stations[station - 1], phase).time_ms())
+}
+
+pub fn Player.onsets(self) -> List<Pair> {
+  [1, 2, 3, 4, 5].map(station => (@onset(station, :p), @onset(station, :s)))
 }
 
 pub fn screen_after(typed: Str) -> Text {
