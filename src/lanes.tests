@@ -36,13 +36,10 @@ test "a true time keeps its last digit at 80 by 25" {
 
 // The heights above the zero line of the dots on one side of a column, from the top down.
 fn dot_heights(rows: [List<Cell>], column: Int, side: Int) -> List<Int> {
-  masks = [[0x01, 0x02, 0x04, 0x40], [0x08, 0x10, 0x20, 0x80]][side]
   var heights = List<Int>()
   for row, cells in rows {
-    code = Int(cells[column].char)
-    if code is not 0x2801..=0x28ff { continue }
-    for dot, mask in masks {
-      if (code & mask) != 0 { heights.push(2 * rows.size - 1 - (4 * row + dot)) }
+    for dot in cells[column].dots() {
+      if dot.across == side { heights.push(2 * rows.size - 1 - (4 * row + dot.down)) }
     }
   }
 
@@ -82,38 +79,38 @@ fn gutter_of(shot: Shot, station: StationIndex, phase: Phase) -> List<Cell> {
   copy shot.cells[shot.row_of(" Sta {station + 1} ") + 1 + Int(phase)][..8]
 }
 
-// The figure in the gutter, after any flag and the phase's letter or the mark of a pick that's
+// The residual in the gutter, after any flag and the phase's letter or the mark of a pick that's
 // aside, and before the grade.
-fn figure_beside(shot: Shot, station: StationIndex, phase: Phase) -> Text {
+fn residual_beside(shot: Shot, station: StationIndex, phase: Phase) -> Text {
   gutter = text_of(gutter_of(shot, station, phase)[1..7])
   lead = if shot.pick(station, phase)?.is_aside == true { "×" } else { phase.letter }
   (gutter.trim().strip_prefix(lead) else panic("{gutter} should begin with {lead}")).trim()
 }
 
-fn expect_figures(shot: Shot) {
+fn expect_residuals(shot: Shot) {
   for station, place in shot.quake.stations {
     for phase in Phase.all {
-      figure = figure_beside(shot, station, phase)
+      residual = residual_beside(shot, station, phase)
       match (shot.pick(station, phase), shot.app.fit.estimate()) {
-        (none, _) => expect figure == "·"
-        (some(_), none) => expect figure == "set"
+        (none, _) => expect residual == "·"
+        (some(_), none) => expect residual == "set"
         (some(pick), some(estimate)) => {
           late_ms = 20 * pick.sample - estimate.arrival_ms(place, phase)
-          expect figure == format.offset(late_ms)
+          expect residual == format.offset(late_ms)
         }
       }
     }
   }
 }
 
-test "the figure beside a trace is its pick minus the predicted arrival" (scene: Scene) {
-  expect_figures(scene.shoot())
+test "the residual beside a trace is its pick minus the predicted arrival" (scene: Scene) {
+  expect_residuals(scene.shoot())
 }
 
 // A generated scene seldom has so few picks.
-test "figures and predicted times wait for the second pick" {
+test "residuals and predicted times wait for the second pick" {
   shot = Scene {}.shoot_with(Scene {}.picks()[..each(0..=2)])
-  expect_figures(shot)
+  expect_residuals(shot)
   expect_readouts(shot)
 }
 
@@ -149,8 +146,8 @@ test "a pick that's a second late is plus most of that, and an early one is minu
   var late = Scene {}, early = Scene {}
   late.attempts[4] = :off(50)
   early.attempts[4] = :off(-50)
-  expect 500 <= ms_of(figure_beside(late.shoot(), 2, :p)) <= 1000
-  expect -1000 <= ms_of(figure_beside(early.shoot(), 2, :p)) <= -500
+  expect 500 <= ms_of(residual_beside(late.shoot(), 2, :p)) <= 1000
+  expect -1000 <= ms_of(residual_beside(early.shoot(), 2, :p)) <= -500
 }
 
 test "just the selected station has its S minus P time and radius, if it has a circle" (
@@ -159,9 +156,10 @@ test "just the selected station has its S minus P time and radius, if it has a c
   shot = Scene { ..scene, aside: each(scene.aside, none) }.shoot()
   for station in 0..5 {
     if station == scene.selected and shot.wanted_circle(station) is some((seconds, km)) {
-      expect shot.figures(station) == "S-P {seconds.to_fixed(2)} s radius {km.to_fixed(0)} km"
+      expect shot.lag_and_radius(station)
+        == "S-P {seconds.to_fixed(2)} s radius {km.to_fixed(0)} km"
     } else {
-      expect shot.figures(station) == ""
+      expect shot.lag_and_radius(station) == ""
     }
   }
 }

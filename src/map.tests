@@ -3,13 +3,13 @@ import ./circle { Dot }
 import ./locate { Pick }
 import ./perfect
 import ./quake { Quake, QuakeNumber }
-import ./scene { Scene, Shot, trace_columns }
+import ./scene { Cell, Scene, Shot, cells_of, position_of, trace_columns }
 
 type Rows = Int where 14 <= it <= 130
 type PickCount = Int where 1 <= it <= 10
 
 // Makes the first few of a quake's picks, each on its true arrival at the closest zoom.
-fn with_picks(number: QuakeNumber, count: Int) -> App {
+fn after_perfect_picks(number: QuakeNumber, count: Int) -> App {
   quake = Quake(number)
   var app = App(number)
   for _ in 0..6 { app.apply(:zoom(:closer), trace_columns) }
@@ -30,11 +30,7 @@ fn drawn(app: App, rows: Rows) -> Frame {
 
 // Which cells a terminal with no color would show as wholly or partly solid.
 fn solid_cells(frame: Frame) -> List<List<Bool>> {
-  frame.runs().map(
-    runs => runs.flat_map(
-      run => run.text.char_list().map(char => run.style.reverse or char is '█' | '▀' | '▄')
-    )
-  )
+  cells_of(frame).map(row => row.map(cell => cell.style.reverse or cell.char is '█' | '▀' | '▄'))
 }
 
 fn solid_count(frame: Frame) -> Int {
@@ -53,14 +49,14 @@ test "with no picks the map has only the stations" {
 }
 
 test "one pick lights the whole map, and singles out no place" {
-  frame = drawn(with_picks(1, 1), 14)
+  frame = drawn(after_perfect_picks(1, 1), 14)
   expect solid_count(frame) == 28 * 14 and frame.text().contains("▲1")
   expect not frame.text().contains("?")
 }
 
 test "the lit area shrinks as picks are added" {
-  ring = drawn(with_picks(1, 2), 14)
-  spot = drawn(with_picks(1, 10), 14)
+  ring = drawn(after_perfect_picks(1, 2), 14)
+  spot = drawn(after_perfect_picks(1, 10), 14)
   expect 20 <= solid_count(ring) <= 200 and ring.text().contains("?")
   expect 1 <= solid_count(spot) <= 9 and spot.text().contains("+")
 }
@@ -70,13 +66,13 @@ test "every plausible place is solid on the map, at any size" (
   count: PickCount,
   rows: Rows,
 ) {
-  app = with_picks(number, count)
+  app = after_perfect_picks(number, count)
   solid = solid_cells(drawn(app, rows))
   for north in 0..200 {
     for east in 0..200 {
-      if doubt.is_plausible(app.fit, Place { east, north }) {
-        expect solid[rows - 1 - north * rows / 200][east * rows / 100]
-      }
+      place = Place { east, north }
+      (column, row) = position_of(place, rows)
+      if doubt.is_plausible(app.fit, place) { expect solid[row][column] }
     }
   }
 }
@@ -84,26 +80,24 @@ test "every plausible place is solid on the map, at any size" (
 // What should be marked, by column and row. A later marker covers an earlier one.
 fn wanted_markers(shot: Shot) -> Map<(Int, Int), Char> {
   rows = shot.layout.map_rows
-  var placed = List<(Place, Int, Char)>()
+  var markers = Map<(Int, Int), Char>()
   for index, station in shot.quake.stations {
     is_picked = shot.app.fit.picks.any(pick => pick.station == station)
-    placed.push((station, 0, if is_picked { '▲' } else { '△' }))
-    placed.push((station, 1, "12345".char_list()[index]))
+    (column, row) = position_of(station, rows)
+    markers[(column, row)] = if is_picked { '▲' } else { '△' }
+    markers[(column + 1, row)] = "12345".char_list()[index]
   }
 
   is_located = scene.text_of(shot.panel()[0]).contains("LOCATED")
   if shot.app.fit.picks.size >= 2 {
-    placed.push((shot.app.fit.best.epicenter, 0, if is_located { '+' } else { '?' }))
+    markers[position_of(shot.app.fit.best.epicenter, rows)] = if is_located { '+' } else { '?' }
   }
 
-  if shot.app.is_revealed { placed.push((shot.quake.source.epicenter, 0, '★')) }
-  Map.of(
-    placed,
-    ((place, shift, char)) => (
-      (place.east * rows / 100 + shift, rows - 1 - place.north * rows / 200),
-      char,
-    ),
-  )
+  if shot.app.is_revealed {
+    markers[position_of(shot.quake.source.epicenter, rows)] = '★'
+  }
+
+  markers
 }
 
 fn expect_markers(scene: Scene) {
@@ -188,25 +182,13 @@ test "the true place is solid whenever each pick is within its width of its arri
 
   shot = scene.shoot_with(picks)
   expect doubt.is_plausible(shot.app.fit, truth.epicenter)
-
-  rows = shot.layout.map_rows
-  Place { east, north } = truth.epicenter
-  cell = shot.chart()[rows - 1 - north * rows / 200][east * rows / 100]
-  half = if (north * rows / 100) % 2 == 1 { '▀' } else { '▄' }
-  expect cell.style.reverse or ['█', half].has(cell.char)
+  expect shot.cell_at(truth.epicenter).style.reverse or shot.has_block_at(truth.epicenter)
 }
 
-// The dots in a cell of the map, which has this many rows.
-fn dots_in(char: Char, column: Int, row: Int, rows: Int) -> Set<Dot> {
-  var dots = Set<Dot>()
-  if Int(char) is not 0x2801..=0x28ff { return dots }
-  for bit, (x, down) in [(0, 0), (0, 1), (0, 2), (1, 0), (1, 1), (1, 2), (0, 3), (1, 3)] {
-    if (Int(char) & (1 << bit)) != 0 {
-      dots.add(Dot { x: 2 * column + x, y: 4 * (rows - row) - 1 - down })
-    }
-  }
-
-  dots
+// Where a cell's dots are on a map with this many rows.
+fn dots_on_map(cell: Cell, column: Int, row: Int, rows: Int) -> Set<Dot> {
+  Set.of(cell.dots()
+    .map(dot => Dot { x: 2 * column + dot.across, y: 4 * (rows - row) - 1 - dot.down }))
 }
 
 // The dots of a station's circle, once they're checked against a plain model of its radius.
@@ -238,9 +220,9 @@ test "every dot of every circle shows unless a marker covers it, and the selecte
         continue
       }
 
-      here = dots_in('⣿', column, row, rows)
+      here = dots_on_map(Cell { char: '⣿' }, column, row, rows)
       wanted = here.filter(dot => circles.any(dots => dots.has(dot)))
-      expect dots_in(cell.char, column, row, rows) == wanted
+      expect dots_on_map(cell, column, row, rows) == wanted
       if not cell.has_dots() { continue }
 
       // Bold and dim tell the lines apart on a terminal with no color.

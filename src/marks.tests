@@ -43,8 +43,7 @@ fn expect_marks(shot: Shot, station: StationIndex) {
 
     for row in lane[1..] {
       cell = row[column]
-      is_trace = Int(cell.char) is 0x2801..=0x28ff
-      if is_trace { expect cell.style.background == tint } else { expect cell.char == glyph }
+      if cell.has_dots() { expect cell.style.background == tint } else { expect cell.char == glyph }
     }
   }
 

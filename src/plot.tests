@@ -1,6 +1,7 @@
 import ./perfect
 import ./quake { Quake, QuakeNumber }
 import ./record { Sample, sample_count }
+import ./scene { Cell }
 import ./timeline { Timeline }
 
 type Width = Int where 20 <= it <= 200
@@ -19,11 +20,9 @@ fn picture(trace: Trace, window: Window, rows: Size) -> List<Text> {
 fn swing(trace: Trace, window: Window, column: Size, rows: Size) -> Int {
   var farthest = 0
   for row, glyph in column_glyphs(trace, window, column, rows) {
-    bits = Int(glyph else '\u{2800}') - 0x2800
-    for dot, mask in [0x09, 0x12, 0x24, 0xc0] {
-      if (bits & mask) != 0 {
-        farthest = max(farthest, (4 * row + dot - (2 * rows - 1)).abs())
-      }
+    cell = Cell { char: glyph else ' ' }
+    for dot in cell.dots() {
+      farthest = max(farthest, (4 * row + dot.down - (2 * rows - 1)).abs())
     }
   }
 

@@ -1,10 +1,10 @@
 // Exercises part of the way through, and what the whole screen shows of them, for other tests to
 // use. The screen is read as a student would read it, so that nothing drawn is taken on trust.
 import extra/term_ui as ui
-import extra/tui { Style }
+import extra/tui { Frame, Style }
 import ./app
 import ./app { App }
-import ./earth { Phase }
+import ./earth { Phase, Place }
 import ./format
 import ./layout { Layout }
 import ./locate { Grade, Pick }
@@ -69,9 +69,26 @@ pub fn Scene.picks(self) -> List<Pick> {
   picks
 }
 
-pub data Cell { char: Char, style: Style }
+pub data Cell { char: Char, style: Style = Style {} }
 
 pub fn Cell.has_dots(self) -> Bool { Int(@char) is 0x2801..=0x28ff }
+
+// One of a cell's braille dots, counted from its top left.
+pub data CellDot { across: Int, down: Int }
+
+// In the order of their bits. It's written out, so that a slip in braille.stet can't pass.
+const braille_dots = [(0, 0), (0, 1), (0, 2), (1, 0), (1, 1), (1, 2), (0, 3), (1, 3)]
+
+// Those on the same side are listed from the top down.
+pub fn Cell.dots(self) -> List<CellDot> {
+  var dots = List<CellDot>()
+  if not @has_dots() { return dots }
+  for bit, (across, down) in braille_dots {
+    if (Int(@char) & (1 << bit)) != 0 { dots.push(CellDot { across, down }) }
+  }
+
+  dots
+}
 
 // A whole screen, with the exercise that it shows and the truth behind that.
 pub data Shot { app: App, quake: Quake, layout: Layout, cells: List<List<Cell>> }
@@ -95,15 +112,21 @@ pub fn Scene.shoot_with(self, picks: [Pick]) -> Shot {
 pub fn Scene.shoot_app(self, take exercise: App, dialog: Dialog? = none) -> Shot {
   var screen = Screen { app: exercise, dialog }, session = ui.Session.new((@columns, @rows))
   frame = session.render((edit provider) => with ui.View = edit provider { view.show(edit screen) })
-  cells = frame.runs().map(runs => {
+  Shot.of_frame(frame, screen.app)
+}
+
+pub fn Shot.of_frame(frame: Frame, take exercise: App) -> Shot {
+  layout = Layout.of_screen(frame.columns, frame.rows) else panic("it's large enough")
+  Shot { quake: Quake(exercise.number), app: exercise, layout, cells: cells_of(frame) }
+}
+
+pub fn cells_of(frame: Frame) -> List<List<Cell>> {
+  frame.runs().map(runs => {
     var row =
       runs.flat_map(run => run.text.char_list().map(char => Cell { char, style: run.style }))
-    row.grow_to(@columns, Cell { char: ' ', style: Style {} })
+    row.grow_to(frame.columns, Cell { char: ' ' })
     row
   })
-
-  layout = Layout.of_screen(@columns, @rows) else panic("it's large enough")
-  Shot { app: screen.app, quake: Quake(@number), layout, cells }
 }
 
 pub fn text_of(cells: [Cell]) -> Text { cells.map(cell => "{cell.char}").join("") }
@@ -134,7 +157,7 @@ pub fn Shot.pick(self, station: StationIndex, phase: Phase) -> Pick? {
 }
 
 // The words in a station's gutter, below its name and its two residuals.
-pub fn Shot.figures(self, station: StationIndex) -> Text {
+pub fn Shot.lag_and_radius(self, station: StationIndex) -> Text {
   top = @row_of(" Sta {station + 1} ")
   rows = @cells[top + 3..top + @lane(station).size]
   rows.map(row => text_of(row[..8])).join(" ").words().list().join(" ")
@@ -188,4 +211,20 @@ pub fn Shot.panel(self) -> List<List<Cell>> {
 pub fn Shot.chart(self) -> List<List<Cell>> {
   rows = @layout.map_rows
   @panel()[1..=rows].map(row => copy row[1..=2 * rows])
+}
+
+// The column and row of a place, on a map with this many rows.
+pub fn position_of(place: Place, rows: Int) -> (Int, Int) {
+  (place.east * rows / 100, rows - 1 - place.north * rows / 200)
+}
+
+pub fn Shot.cell_at(self, place: Place) -> Cell {
+  (column, row) = position_of(place, @layout.map_rows)
+  @chart()[row][column]
+}
+
+// Whether a block fills the half of its cell that the place is in.
+pub fn Shot.has_block_at(self, place: Place) -> Bool {
+  half = if (place.north * @layout.map_rows / 100) % 2 == 1 { '▀' } else { '▄' }
+  ['█', half].has(@cell_at(place).char)
 }

@@ -7,7 +7,7 @@ import ./play/player {
   quake_8_arrivals, quake_11_arrivals, right, screen_after, shift_right, up,
 }
 import ./quake { Quake, QuakeNumber }
-import ./scene { Cell, Scene, Shot, ms_of, text_of, trace_columns, words_after }
+import ./scene { Cell, Scene, Shot, ms_of, position_of, text_of, trace_columns, words_after }
 import ./timeline { Zoom }
 
 test "the first screen shows every station's whole record" {
@@ -80,23 +80,18 @@ test "a small terminal asks for more room, and keeps the student's place" {
   expect player.press("").text() == before
 }
 
-// The characters of the selected station's lane at 80 by 24, if that's the first station.
-fn first_lane(frame: Frame) -> List<List<Char>> {
-  frame.text().lines()[1..8].map(line => line.pad_end(200).char_list()[8..48].map(char => char))
-}
-
 test "a pick is marked where the cursor was" {
   var player = Player()
-  frame = player.press("Lplllsl")
-  expect frame.text().contains("P picked 16.00") and frame.text().contains("S picked 22.00")
-  expect first_lane(frame)[0].find('P') == 8 and first_lane(frame)[0].find('S') == 11
+  player.sees_after("Lplllsl", ["P picked 16.00", "S picked 22.00"])
+  heading = player.shot("").lane(0)[0].map(cell => cell.char)
+  expect heading.find('P') == 8 and heading.find('S') == 11
   expect player.press("x").text().contains("S picked -")
 }
 
 test "a new pick's line shows before the cursor moves on" {
   var player = Player()
-  expect first_lane(player.press("l"))[1][1] == '│'
-  expect first_lane(player.press("p"))[1][1] == '┃'
+  expect player.shot("l").lane(0)[1][1].char == '│'
+  expect player.shot("p").lane(0)[1][1].char == '┃'
 }
 
 test "predictions appear on every trace with the second pick" {
@@ -109,17 +104,17 @@ test "predictions appear on every trace with the second pick" {
 
 test "marks in one column all keep their letters" {
   var player = Player()
-  heading = first_lane(player.press("L++++++pls0"))[0]
+  heading = player.shot("L++++++pls0").lane(0)[0].map(cell => cell.char)
   expect heading[8] == 'P' and ['S', 'p', 's'].all(letter => heading[6..=11].has(letter))
 }
 
 test "no mark or cursor covers any of the trace" {
   var unmarked = Player(), marked = Player()
-  before = first_lane(unmarked.press(end))
-  after = first_lane(marked.press("lplslllllllll".repeat(each(1, 2, 3))))
-  for row, line in before {
-    for column, char in line {
-      if Int(char) is 0x2801..=0x28ff { expect after[row][column] == char }
+  before = unmarked.shot(end).lane(0)
+  after = marked.shot("lplslllllllll".repeat(each(1, 2, 3))).lane(0)
+  for row, cells in before {
+    for column, cell in cells {
+      if cell.has_dots() { expect after[row][column].char == cell.char }
     }
   }
 }
@@ -236,10 +231,8 @@ test "picks that are made zoomed out leave a quake and its mirror image in doubt
   expect screen.contains("? 117 km E, 171 km N") and screen.contains("origin 8.81 s")
   expect flag_count(screen) == 6 and screen.contains("Zoom in, mark ~ picks again.")
 
-  // The truth is in the upper half of this cell of the map.
-  shot = Scene { number: 1910 }.shoot_app(player.screen.app)
-  expect shot.quake.source.epicenter == Place { east: 117, north: 36 }
-  expect shot.panel()[12][17].char is '█' | '▀'
+  truth = Place { east: 117, north: 36 }
+  expect Quake(1910).source.epicenter == truth and player.shot("").has_block_at(truth)
 }
 
 test "zooming in or resizing afterward makes coarse picks no better" {
@@ -354,12 +347,6 @@ test "six picks in the right columns never rule out the truth, at any zoom" (
   }
 }
 
-// Whether the map at 80 by 24 is solid at this place, in a cell that has no marker.
-fn is_solid_at(shot: Shot, place: Place) -> Bool {
-  half = if (place.north * 28 / 200) % 2 == 1 { '▀' } else { '▄' }
-  ['█', half].has(cell_at(shot, place.east, place.north).char)
-}
-
 test "picks at both ends of the right columns leave the truth fitting, at any grade" {
   var player = Player(App(7809))
   _ = player.press("1" + right.repeat(7) + "p" + right.repeat(4) + "s")
@@ -371,7 +358,7 @@ test "picks at both ends of the right columns leave the truth fitting, at any gr
   wanted = ["UNSURE: FAR PLACES FIT TOO", "up to 44 km", "? 44 km E, 74 km N", "origin 3.73 s"]
   truth = Place { east: 28, north: 66 }
   player.sees(wanted)
-  expect Quake(7809).source.epicenter == truth and is_solid_at(player.shot(""), truth)
+  expect Quake(7809).source.epicenter == truth and player.shot("").has_block_at(truth)
 
   for at, time in times {
     player.move_to(time)
@@ -380,7 +367,7 @@ test "picks at both ends of the right columns leave the truth fitting, at any gr
 
   expect player.press("").text().count("○") == 6
   player.sees(wanted)
-  expect is_solid_at(player.shot(""), truth)
+  expect player.shot("").has_block_at(truth)
 }
 
 test "picks at both ends of the right one-second columns leave the truth fitting" {
@@ -390,7 +377,7 @@ test "picks at both ends of the right one-second columns leave the truth fitting
   player.sees(["UNSURE: FAR PLACES FIT TOO", "up to 16 km", "? 111 km E, 165 km N"])
 
   truth = Place { east: 109, north: 150 }
-  expect Quake(6884).source.epicenter == truth and is_solid_at(player.shot(""), truth)
+  expect Quake(6884).source.epicenter == truth and player.shot("").has_block_at(truth)
 }
 
 // Quake 11's arrivals, but with station 4's S at this time. Its P is at 6.70 s.
@@ -634,45 +621,47 @@ test "each station has its S minus P time and radius while it's selected, at any
     ("5.44", 45),
     ("12.54", 105),
   ] {
-    expect player.shot("{station + 1}").figures(station) == "S-P {time} s radius {km} km"
+    expect player.shot("{station + 1}").lag_and_radius(station) == "S-P {time} s radius {km} km"
   }
 }
 
-test "the figures follow the picks, down to a radius of 0, and go when S isn't after P" {
+test "S minus P and the radius follow the picks, down to 0 km, and go when S isn't after P" {
   var player = Player.zoomed_in(11)
-  for (phase, time, figures) in [
+  for (phase, time, wanted) in [
     (Phase.p, 6.70s, ""),
     (Phase.s, 7.92s, "S-P 1.22 s radius 2 km"),
     (Phase.s, 7.88s, "S-P 1.18 s radius 0 km"),
     (Phase.s, 6.70s, ""),
   ] {
     player.mark(4, phase, time)
-    expect player.shot("").figures(3) == figures
+    expect player.shot("").lag_and_radius(3) == wanted
   }
 
   player.sees(["UNSURE: S MUST FOLLOW P"])
 }
 
-test "the largest figures fit beside the trace" {
+test "the largest S minus P time and radius fit beside the trace" {
   var player = Player.with_pairs(8, [(0.00s, 79.98s)])
-  expect player.shot("").figures(0) == "S-P 79.98 s radius 672 km"
+  expect player.shot("").lag_and_radius(0) == "S-P 79.98 s radius 672 km"
 }
 
-// The map's cell for a place at 80 by 24, or one that's some columns and rows from that.
-fn cell_at(shot: Shot, east: Int, north: Int, step: (Int, Int) = (0, 0)) -> Cell {
-  shot.chart()[13 - north * 14 / 200 + step.1][east * 28 / 200 + step.0]
-}
+const quake_8_epicenter = Place { east: 53, north: 136 }
+const quake_11_epicenter = Place { east: 152, north: 36 }
+
+// In quake 8, these are on station 3's circle.
+const east_of_station_3 = Place { east: 112, north: 104 }
+const south_of_station_3 = Place { east: 74, north: 66 }
 
 fn has_circles(shot: Shot) -> Bool { shot.chart().any(row => row.any(cell => cell.has_dots())) }
 
-fn has_bright_line(cells: [Cell]) -> Bool { cells.any(cell => cell.has_dots() and cell.style.bold) }
+fn is_bright_line(cell: Cell) -> Bool { cell.has_dots() and cell.style.bold }
+
+fn has_bright_line(cells: [Cell]) -> Bool { cells.any(is_bright_line) }
 
 // Whether the selected station's circle leads up to this place's cell.
-fn is_bright_around(shot: Shot, east: Int, north: Int) -> Bool {
-  [-1, 0, 1].any(across => [-1, 0, 1].any(below => {
-    cell = cell_at(shot, east, north, (across, below))
-    cell.has_dots() and cell.style.bold
-  }))
+fn is_bright_around(shot: Shot, place: Place) -> Bool {
+  (column, row) = position_of(place, shot.layout.map_rows)
+  shot.chart()[row - 1..=row + 1].any(cells => has_bright_line(cells[column - 1..=column + 1]))
 }
 
 test "c draws five circles that meet at the estimate, and takes them away again" {
@@ -682,7 +671,7 @@ test "c draws five circles that meet at the estimate, and takes them away again"
   player.sees_after("c", ["LOCATED", "+ 53 km E, 136 km N", "▲1", "▲2", "▲3", "▲4", "▲5"])
   for station in 1..=5 {
     shot = player.shot("{station}")
-    expect cell_at(shot, 53, 136).char == '+' and is_bright_around(shot, 53, 136)
+    expect shot.cell_at(quake_8_epicenter).char == '+' and is_bright_around(shot, quake_8_epicenter)
   }
 
   expect player.press("c").runs() == before
@@ -698,8 +687,8 @@ test "a circle is drawn as far as the map's edge, and no further" {
   }
 
   third = player.shot("3")
-  for cell in [cell_at(third, 112, 104), cell_at(third, 74, 66)] {
-    expect cell.has_dots() and cell.style.bold
+  for place in [east_of_station_3, south_of_station_3] {
+    expect is_bright_line(third.cell_at(place))
   }
 }
 
@@ -707,13 +696,15 @@ test "a circle goes while one of its picks is aside, and takes no notice of grad
   var player = Player.with_pairs(8, quake_8_arrivals)
   shown = player.shot("c")
   aside = player.shot("a")
-  expect aside.figures(4) == "" and has_circles(aside)
+  expect aside.lag_and_radius(4) == "" and has_circles(aside)
   expect not aside.chart().any(row => has_bright_line(row))
-  for station in 1..=4 { expect is_bright_around(player.shot("{station}"), 53, 136) }
+  for station in 1..=4 {
+    expect is_bright_around(player.shot("{station}"), quake_8_epicenter)
+  }
 
   expect player.shot("5a").cells == shown.cells
   poor = player.shot("gg")
-  expect poor.pick(4, :s)?.grade == :poor and poor.figures(4) == "S-P 12.54 s radius 105 km"
+  expect poor.pick(4, :s)?.grade == :poor and poor.lag_and_radius(4) == "S-P 12.54 s radius 105 km"
   expect lines_of(poor) == lines_of(shown)
 }
 
@@ -727,10 +718,10 @@ test "the reveal puts the star over the circles, and the table keeps c from hidi
   var player = Player.with_pairs(8, quake_8_arrivals)
   lines = lines_of(player.shot("c"))
   revealed = player.shot("r")
-  expect cell_at(revealed, 53, 136).char == '★' and lines_of(revealed) == lines
-  expect not cell_at(revealed, 112, 104).style.bold
+  expect revealed.cell_at(quake_8_epicenter).char == '★' and lines_of(revealed) == lines
+  expect not revealed.cell_at(east_of_station_3).style.bold
   third = player.shot("3")
-  expect cell_at(third, 112, 104).style.bold and lines_of(third) == lines
+  expect third.cell_at(east_of_station_3).style.bold and lines_of(third) == lines
   expect player.shot("tct").cells == third.cells
 }
 
@@ -747,7 +738,8 @@ test "the next quake's circles show without another c, unless they're too small"
   player.sees(["quake 11", "+ 152 km E, 36 km N"])
   for station in [1, 2, 3, 5] {
     shot = player.shot("{station}")
-    expect cell_at(shot, 152, 36).char == '+' and is_bright_around(shot, 152, 36)
+    expect shot.cell_at(quake_11_epicenter).char == '+'
+      and is_bright_around(shot, quake_11_epicenter)
   }
 
   expect not player.shot("4").chart().any(row => has_bright_line(row))

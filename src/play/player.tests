@@ -69,10 +69,10 @@ pub fn Player.press(edit self, typed: Str) -> Frame {
   @session.render((edit provider) => with ui.View = edit provider { view.show(edit @screen) })
 }
 
-// The whole screen at 80 by 24 after these keys.
+// The same, to be read cell by cell.
 pub fn Player.shot(edit self, typed: Str) -> Shot {
-  _ = @press(typed)
-  Scene { number: @screen.app.number }.shoot_app(@screen.app, @screen.dialog)
+  frame = @press(typed)
+  Shot.of_frame(frame, @screen.app)
 }
 
 // Expects each of these on the screen.
