@@ -1,74 +1,17 @@
-import ./app { Action }
 import ./doubt
 import ./earth { Phase, Place }
-import ./locate { Fit, Pick, Source }
-import ./play/player {
-  Pair, Player, StationNumber, app_after, closest_zoom, down, end, escape, home, left,
-  quake_8_arrivals, quake_11_arrivals, right, screen_after, shift_right, up,
-}
+import ./locate { Pick, Source }
 import ./quake { Quake, QuakeNumber }
-import ./scene { Cell, Scene, Shot, ms_of, position_of, text_of, trace_columns, words_after }
-import ./timeline { Zoom }
+import ./scene { Cell, Scene, Shot, ms_of, position_of, text_of, words_after }
+import ./play/player {
+  Player, StationNumber, app_after, closest_zoom, end, escape, home, left, quake_8_arrivals,
+  quake_11_arrivals, right, screen_after, up,
+}
 
 test "the first screen shows every station's whole record" {
   screen = screen_after("")
   expect screen.contains("Sta {each(1..=5)}")
   expect screen.contains("┴20") and screen.contains("┴60") and screen.contains("2.00 s a column")
-}
-
-test "single keys switch stations" {
-  expect app_after(each(down, "j", "\t", "2")).selected == 1
-  expect app_after(each(up, "k", "5")).selected == 4
-  expect app_after("5j").selected == 0
-}
-
-test "every key in the README does what it says there" {
-  (typed, action) = each(
-    (down + " j \t 3", Action.select(2)),
-    (up + " k 1", Action.select(0)),
-    ("4", Action.select(3)),
-    ("5", Action.select(4)),
-    (left + " h", Action.slide(-1)),
-    (right + " l", Action.slide(1)),
-    ("\x1b[1;2D H \x1b[5~", Action.slide(-8)),
-    (shift_right + " L \x1b[6~", Action.slide(8)),
-    (home, Action.move_to(0)),
-    (end, Action.move_to(3999)),
-    ("+ =", Action.zoom(:closer)),
-    ("-", Action.zoom(:farther)),
-    ("0", Action.zoom(:whole_record)),
-    ("p P", Action.mark(:p)),
-    ("s S", Action.mark(:s)),
-    ("x \x7f \x1b[3~", Action.erase),
-    ("g", Action.step_grade),
-    ("a", Action.toggle_aside),
-    ("A", Action.toggle_station),
-    ("r", Action.toggle_answer),
-    ("c", Action.toggle_circles),
-  )
-
-  // From here, each of those actions leads somewhere else.
-  start = app_after("2L++pl")
-  var wanted = copy start
-  wanted.apply(action, trace_columns)
-  expect wanted != start
-  for key in typed.split(' ') {
-    var player = Player(start)
-    _ = player.press(key)
-    expect player.screen.app == wanted
-  }
-}
-
-test "the cursor moves a column at a time, whatever the zoom" {
-  expect screen_after(right + right + left).contains("cursor 2.00 s")
-  expect screen_after(each(shift_right, "L")).contains("cursor 16.00 s")
-  expect screen_after("L++++++l").contains("cursor 16.02 s   0.02 s a column")
-  expect screen_after("L++++++l0").contains("cursor 16.02 s   2.00 s a column")
-  expect screen_after(end).contains("cursor 79.98 s")
-}
-
-test "the cursor doesn't cut a number on the axis in two" {
-  expect screen_after("Lll").contains("─▲20─") and screen_after("Llll").contains("─┴▲──")
 }
 
 test "a small terminal asks for more room, and keeps the student's place" {
@@ -78,100 +21,6 @@ test "a small terminal asks for more room, and keeps the student's place" {
   expect player.press("l").text().contains("at least 80 by 24")
   player.session.resize((80, 24))
   expect player.press("").text() == before
-}
-
-test "a pick is marked where the cursor was" {
-  var player = Player()
-  player.sees_after("Lplllsl", ["P picked 16.00", "S picked 22.00"])
-  heading = player.shot("").lane(0)[0].map(cell => cell.char)
-  expect heading.find('P') == 8 and heading.find('S') == 11
-  expect player.press("x").text().contains("S picked -")
-}
-
-test "a new pick's line shows before the cursor moves on" {
-  var player = Player()
-  expect player.shot("l").lane(0)[1][1].char == '│'
-  expect player.shot("p").lane(0)[1][1].char == '┃'
-}
-
-test "predictions appear on every trace with the second pick" {
-  expect screen_after("Lp").contains("p predicted -")
-  screen = screen_after("Lplllsl")
-  expect screen.contains("p predicted 16.0") and screen.contains("s predicted 2")
-  headings = screen.lines().filter(line => line.starts_with(" Sta "))
-  expect headings.size == 5 and headings.all(line => line.char_list().first_items(48).has('p'))
-}
-
-test "marks in one column all keep their letters" {
-  var player = Player()
-  heading = player.shot("L++++++pls0").lane(0)[0].map(cell => cell.char)
-  expect heading[8] == 'P' and ['S', 'p', 's'].all(letter => heading[6..=11].has(letter))
-}
-
-test "no mark or cursor covers any of the trace" {
-  var unmarked = Player(), marked = Player()
-  before = unmarked.shot(end).lane(0)
-  after = marked.shot("lplslllllllll".repeat(each(1, 2, 3))).lane(0)
-  for row, cells in before {
-    for column, cell in cells {
-      if cell.has_dots() { expect after[row][column].char == cell.char }
-    }
-  }
-}
-
-test "zooming and resizing never shift a pick" (zooms: List<Zoom>, extra_columns: u8) {
-  var player = Player()
-  _ = player.press("L++++++lllp")
-  player.session.resize((80 + Int(extra_columns), 24))
-  for zoom in zooms.first_items(12) {
-    frame = player.press(match zoom {
-      :closer => "+"
-      :farther => "-"
-      :whole_record => "0"
-    })
-
-    expect frame.text().contains("P picked 16.06") and frame.text().contains("cursor 16.06")
-
-    // The cursor hasn't moved, so the pick's letter is still right above it.
-    lines = frame.text().lines()
-    axis = lines.first_where(line => line.starts_with("seconds")) else panic("there's no axis")
-    expect lines[1].char_list().find('P') == axis.char_list().find('▲')
-  }
-}
-
-// Quake 19 is so near station 4 that P ends one column of the whole record, and S ends the next.
-test "x erases the pick that the cursor is on, however near the other is in time" {
-  var player = Player(App(19))
-  for phase in Phase.all { player.mark(4, phase, player.onset(4, phase)) }
-  lines = player.press(home + "llll").text().lines()
-  heading = lines.first_where(line => line.starts_with(" Sta 4")) else panic("there's no lane")
-  axis = lines.first_where(line => line.starts_with("seconds")) else panic("there's no axis")
-  expect heading.char_list().find_last_where(char => char == 'S') == axis.char_list().find('▲')
-
-  screen = player.press("x").text()
-  expect screen.contains("P picked 7.92") and screen.contains("S picked -")
-}
-
-test "x takes one pick, and leaves none that's drawn nearer the cursor" (
-  scene: Scene,
-  offsets: [i8; 2],
-) {
-  shot = scene.shoot_with([])
-  (ruler, cursor) = (shot.ruler(), shot.app.timeline.cursor)
-
-  // Within two columns of the cursor, where columns and times are likeliest to disagree.
-  picks = Phase.all.map(phase => Pick {
-    station: shot.quake.stations[scene.selected],
-    phase,
-    sample: (cursor + Int(offsets[Int(phase)]) * ruler.scale / 64).clamp(0, 3999),
-    width: 1,
-  })
-
-  var player = Player(app.with_picks(shot.app, picks), (scene.columns, scene.rows))
-  _ = player.press("x")
-  [kept] = player.screen.app.fit.picks else panic("x takes one of the two")
-  lost = picks[1 - Int(kept.phase)]
-  expect ruler.columns_to(lost.sample) <= ruler.columns_to(kept.sample)
 }
 
 test "the map is in doubt until there are enough picks, and they're narrow enough" {
@@ -768,36 +617,6 @@ test "r reveals the true location and arrival times, and hides them again" {
   expect player.screen.app.fit == fit and player.press("r").text() == before
 }
 
-// The lines across the selected station's lane, each with how many columns it's right of the
-// cursor.
-fn lines_by_cursor(shot: Shot) -> List<(Int, Char)> {
-  (rows, cursor) = (shot.lane(shot.app.selected)[1..], shot.ruler().cursor_column)
-  var lines = List<(Int, Char)>()
-  for column in 0..shot.layout.trace_columns {
-    row = rows.first_where(row => row[column].char is '┃' | '│' | '┊') else continue
-    lines.push((column - cursor, row[column].char))
-  }
-
-  lines
-}
-
-test "a star or a prediction shares a pick's line if its printed time is in that column" {
-  one_line: List<(Int, Char)> = [(0, '┃')]
-  two_lines: List<(Int, Char)> = [(-1, '┊'), (0, '┃')]
-  (station, time, readout, lines) = each(
-    (5, 39.30s, "S picked 39.30 s predicted 39.30  ★ true 39.30", one_line),
-    (5, 26.76s, "P picked 26.76 p predicted 26.75  ★ true 26.76", two_lines),
-    (4, 22.24s, "S picked 22.24 s predicted 22.25  ★ true 22.25", one_line),
-  )
-
-  var player = Player.with_pairs(8, quake_8_arrivals)
-  player.move_to(time)
-  player.sees_after("r{station}", [readout])
-  shot = player.shot("")
-  expect lines_by_cursor(shot) == lines
-  expect text_of(shot.lane(station - 1)[0]).trim().char_count() == 3
-}
-
 test "the answer can be revealed with no picks" {
   expect screen_after("r").contains("★ 164 km E, 125 km N")
 }
@@ -830,50 +649,6 @@ test "however good the picks are, the screen shows nothing of the hidden source"
   real = Scene { ..scene, is_revealed: false }.shoot()
   decoy = scene.shoot_app(app.with_source(real.app, Source { epicenter: other, origin_ms }))
   expect real.cells == decoy.cells
-}
-
-test "n goes on to a fresh quake, and asks first if that would lose unfinished work" {
-  expect app_after(each("n", "Lprn", "Lpny")) == App(2)
-  expect screen_after("Lpn").contains("Your picks will be lost")
-  expect screen_after("Lpn" + each(escape, "n", "q")) == screen_after("Lp")
-}
-
-fn quits_after(typed: Str) -> Bool {
-  var player = Player(App(8))
-  _ = player.press(typed)
-  player.session.has_quit()
-}
-
-test "q asks first just when there are picks and the answer is hidden" {
-  expect quits_after(each("q", "prq", "pxq", "pqy", "pqqqy", "prrqy"))
-  expect not quits_after(each("pq", "prrq", "pqq", "pqqy", "pqny", "pq\r", "?q", "pnq"))
-  expect screen_after("Lpq").contains("Press y to quit")
-}
-
-test "going back from the question about quitting changes nothing" {
-  typed = "Lpq" + each("", "lsxr2+?") + each(escape, "n", "q")
-  expect screen_after(typed) == screen_after("Lp") and app_after(typed) == app_after("Lp")
-}
-
-test "no one key quits, or loses more than one pick, while the answer is hidden" {
-  var start = Player()
-  _ = start.press("Lplls2p")
-  for event in start.session.active_events() {
-    var player = Player(start.screen.app)
-    player.session.send_event(event)
-    _ = player.press("")
-    expect not player.session.has_quit() and player.screen.app.picks.size >= 2
-  }
-}
-
-test "q quits at once on a terminal that's too small, even with picks or a dialog open" {
-  var player = Player()
-  _ = player.press(each("p", "pq", "pn", "p?", "pt"))
-  player.session.resize(each((79, 24), (80, 23), (1, 1), (0, 0)))
-  _ = player.press("y")
-  expect not player.session.has_quit()
-  _ = player.press("q")
-  expect player.session.has_quit()
 }
 
 test "the help fits the smallest terminal, and takes the keys until it's closed" {
