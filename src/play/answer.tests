@@ -3,7 +3,7 @@ import ../app { App }
 import ../earth { Place }
 import ../locate { Source }
 import ../scene { Scene }
-import ./player { Player, screen_after }
+import ./player { Player, quake_8_arrivals, screen_after }
 
 test "r reveals the true location and arrival times, and hides them again" {
   var player = Player(App(8))
@@ -25,6 +25,14 @@ test "r reveals the true location and arrival times, and hides them again" {
 
 test "the answer can be revealed with no picks" {
   expect screen_after("r").contains("★ 164 km E, 125 km N")
+}
+
+test "picks can be changed after the reveal, and the miss follows them" {
+  var player = Player.with_pairs(8, quake_8_arrivals)
+  _ = player.press("r")
+  player.mark(5, :s, 42.30s)
+  player.sees(["★ 53 km E, 136 km N", "? 51 km E, 145 km N", ", 9 km away"])
+  player.sees_after("g", ["LOCATED", "within 8 km", "+ 52 km E, 140 km N", ", 4 km away"])
 }
 
 test "until the reveal, no key shows anything of the hidden source" (

@@ -1,7 +1,11 @@
 // What the banner and the advice say as picks come and go.
 import ../app { App }
 import ../earth { Phase }
-import ./player { Player, closest_zoom, quake_11_arrivals }
+import ../scene { text_of }
+import ./player { Player, closest_zoom, quake_11_arrivals, quake_8_arrivals }
+
+// Quake 6691's arrivals at its first four stations, which stand in a line.
+const quake_6691_line = [(10.74s, 16.82s), (13.66s, 21.84s), (20.48s, 33.54s), (28.10s, 46.60s)]
 
 // Quake 11's arrivals, but with station 4's S at this time. Its P is at 6.70 s.
 fn Player.with_early_s(time: Duration) -> Player {
@@ -58,6 +62,33 @@ test "a mirror image is flagged until a station off the line is picked" {
   player.sees(["LOCATED"])
 }
 
+test "picks that agree on a place at the map's edge aren't LOCATED" {
+  var player = Player.zoomed_in(8)
+  for (station, p, s) in [(1, 25.30s, 39.70s), (4, 25.60s, 40.30s), (5, 31.70s, 50.80s)] {
+    player.mark(station, :p, p)
+    player.mark(station, :s, s)
+  }
+
+  player.sees(["UNSURE: AT THE MAP'S EDGE", "? 100 km E, 199 km N", "origin 4.99 s"])
+  player.sees(["A better fit may lie beyond", "the edge of the map."])
+}
+
+test "picks that disagree are reported ahead of an estimate at the map's edge" {
+  var player = Player.with_pairs(8, quake_8_arrivals)
+  player.mark(5, :s, 79.98s)
+  player.sees(["UNSURE: PICKS DISAGREE", "They scatter by 12.72 s.", "? 38 km E, 199 km N"])
+  player.sees_after("a", ["LOCATED", "within 5 km", "+ 53 km E, 136 km N"])
+}
+
+test "picks that are all early are LOCATED, and a prediction before the record has no mark" {
+  var player = Player.with_pairs(8, [(10.16s, 25.14s), (2.20s, 11.50s)])
+  player.mark(5, :p, 6.76s)
+  player.mark(5, :s, 19.30s)
+  player.sees(["LOCATED", "within 5 km", "+ 53 km E, 136 km N", "origin -10.81 s"])
+  player.sees_after("30", ["p predicted -4.22", "s predicted 0.49"])
+  expect text_of(player.shot("").lane(2)[0]).trim() == "s"
+}
+
 test "an S that isn't after its P is never LOCATED, however well the picks fit" {
   var player = Player.with_early_s(each(6.68s, 6.70s))
   player.sees(["UNSURE: S MUST FOLLOW P", "At station 4,", "? 153 km E, 34 km N"])
@@ -83,12 +114,7 @@ test "an S that isn't after its P is in doubt at any grade, until it's set aside
 }
 
 test "a lone S that's taken for a P isn't LOCATED at the mirror image" {
-  var player = Player.with_pairs(6691, [
-    (10.74s, 16.82s),
-    (13.66s, 21.84s),
-    (20.48s, 33.54s),
-    (28.10s, 46.60s),
-  ])
+  var player = Player.with_pairs(6691, quake_6691_line)
   player.mark(5, :p, 25.50s)
   player.sees(asks_about(5) + ["? 28 km E, 44 km N"])
   player.sees_after("xs", asks_about(5) + ["? 27 km E, 144 km N"])
@@ -98,6 +124,16 @@ test "a lone S that's taken for a P isn't LOCATED at the mirror image" {
   player.sees_after("a", ["LOCATED"])
   player.move_to(25.50s)
   player.sees_after("a", ["LOCATED", "within 4 km"])
+}
+
+test "a lone pick is asked about at any grade, until it's set aside" {
+  var player = Player.with_pairs(6691, quake_6691_line)
+  player.mark(5, :p, 25.50s)
+  for grade in ["◐", "○"] {
+    player.sees_after("g", asks_about(5) + [grade, "? 29 km E, 45 km N"])
+  }
+
+  player.sees_after("a", ["UNSURE: FAR PLACES FIT TOO", "up to 104 km", "? 27 km E, 144 km N"])
 }
 
 test "the advice names the lowest-numbered station whose lone pick could be the other wave" {

@@ -14,6 +14,13 @@ test "n goes on to a fresh quake, and asks first if that would lose unfinished w
   expect screen_after("Lpn" + each(escape, "n", "q")) == screen_after("Lp")
 }
 
+test "after the largest quake number comes a fresh quake 1" {
+  var player = Player(App(Int.max_value()))
+  title = player.press("3++Lcpny").text().lines()[0]
+  expect title == "Locate the Earthquake   quake 1   cursor 0.00 s   2.00 s a column"
+  expect player.screen.app.selected == 0 and player.screen.app.picks.is_empty()
+}
+
 test "q asks first just when there are picks and the answer is hidden" {
   expect quits_after(each("q", "prq", "pxq", "pqy", "pqqqy", "prrqy"))
   expect not quits_after(each("pq", "prrq", "pqq", "pqqy", "pqny", "pq\r", "?q", "pnq"))

@@ -4,7 +4,7 @@ import ../earth { Phase }
 import ../locate { Pick }
 import ../scene { Scene, Shot, text_of }
 import ../timeline { Zoom }
-import ./player { Player, end, home, quake_8_arrivals, screen_after }
+import ./player { Player, end, home, left, right, quake_8_arrivals, screen_after }
 
 // The lines across the selected station's lane, each with how many columns it's right of the
 // cursor.
@@ -111,6 +111,20 @@ test "x takes one pick, and leaves none that's drawn nearer the cursor" (
   [kept] = player.screen.app.fit.picks else panic("x takes one of the two")
   lost = picks[1 - Int(kept.phase)]
   expect ruler.columns_to(lost.sample) <= ruler.columns_to(kept.sample)
+}
+
+test "midway between a P and an S, g, a and x all take the P" {
+  var player = Player(App(8))
+  _ = player.press(right.repeat(5) + "p" + right.repeat(4) + "s" + left.repeat(2))
+  player.sees(["cursor 14.00 s", "P picked 10.00", "S picked 18.00"])
+  s = player.shot("").pick(0, :s) else panic("it's marked")
+  expect s.grade == :good and not s.is_aside
+
+  (graded, aside, erased) = (player.shot("g"), player.shot("a"), player.shot("x"))
+  expect graded.pick(0, :p)?.grade == :fair
+  expect aside.pick(0, :p)?.is_aside == true
+  expect erased.pick(0, :p) is none
+  for shot in [graded, aside, erased] { expect shot.pick(0, :s) == s }
 }
 
 test "a star or a prediction shares a pick's line if its printed time is in that column" {

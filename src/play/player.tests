@@ -6,7 +6,7 @@ import ../earth { Phase }
 import ../perfect
 import ../quake { Quake, QuakeNumber }
 import ../record { sample_ms }
-import ../scene { Scene, Shot, trace_columns }
+import ../scene { Shot, trace_columns }
 import ../view { Screen }
 
 pub const up = "\x1b[A"
@@ -74,6 +74,9 @@ pub fn Player.shot(edit self, typed: Str) -> Shot {
   frame = @press(typed)
   Shot.of_frame(frame, @screen.app)
 }
+
+// The screen after these keys, with one space between words.
+pub fn Player.words(edit self, typed: Str) -> Text { @press(typed).text().words().list().join(" ") }
 
 // Expects each of these on the screen.
 pub fn Player.sees(edit self, wanted: [Str]) { @sees_after("", wanted) }

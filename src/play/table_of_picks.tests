@@ -1,5 +1,5 @@
 // Opening, reading and closing the table.
-import ./player { Player, escape, home, left, up }
+import ./player { Player, escape, home, left, quake_8_arrivals, up }
 
 // Station 3's P is early, and station 5's S is late and poor.
 fn Player.with_two_picks() -> Player {
@@ -9,9 +9,6 @@ fn Player.with_two_picks() -> Player {
   _ = player.press("gg")
   player
 }
-
-// The screen after these keys, with one space between words.
-fn Player.words(edit self, typed: Str) -> Text { @press(typed).text().words().list().join(" ") }
 
 test "t opens a table of all ten arrivals, with nothing of the answer" {
   var player = Player.with_two_picks()
@@ -48,4 +45,13 @@ test "no key changes the exercise while the table is open, and t, Esc or q close
 
   expect player.press(each("t", escape, "q")).runs() == closed and player.screen.app == app
   expect not player.session.has_quit()
+}
+
+test "a residual of over 10 s is in whole seconds beside the trace, and in full in the table" {
+  var player = Player.with_pairs(8, quake_8_arrivals)
+  player.mark(5, :s, 79.98s)
+  player.sees(["S+30s ●"])
+  expect player.words("t").contains("Sta 5 S 79.98 good +30.48 │")
+  player.sees_after("ta", ["×+41s ●"])
+  expect player.words("t").contains("Sta 5 S 79.98 good aside +40.68 │")
 }
