@@ -25,12 +25,114 @@ pub type Verdict = out_of_order | too_few | conflicting | ambiguous | at_edge | 
 
 pub data Assessment {
   verdict: Verdict,
-  // The plausible place that's farthest from the best one.
-  farthest: Place,
-  // How far that is, rounded up.
+  // How far from the best place the farthest one that fits is, rounded up.
   reach_km: Int,
   // For `p_or_s`, the lone picks that could be the other wave, in no particular order.
-  unsure_picks: List<Pick>,
+  either_wave_picks: List<Pick>,
+}
+
+pub fn assess(fit: Fit) -> Assessment uses nothing {
+  // The main promise: the quake is called located just when the picks pin it down.
+  claim (result.verdict is :located) == is_pinned_down(fit)
+
+  // Any doubt that's reported is real.
+  claim match result.verdict {
+    :out_of_order => not every_s_follows_p(fit)
+    :too_few => not has_enough_picks(fit)
+    :conflicting => not picks_agree(fit)
+    :ambiguous => not fits_only_within(fit, 10)
+    :at_edge => not is_clear_of_edge(fit)
+    :p_or_s => is_pinned_down_as_marked(fit) and not result.either_wave_picks.is_empty()
+    :located => true
+  }
+
+  // An impossible pair of picks comes before every other doubt.
+  claim every_s_follows_p(fit) or result.verdict is :out_of_order
+
+  // The question of P or S is asked just when nothing else is in doubt, and of just the right
+  // picks.
+  claim (result.verdict is :p_or_s) == (is_pinned_down_as_marked(fit) and not is_pinned_down(fit))
+  claim every pick: Pick {
+    result.either_wave_picks.has(pick)
+      == (result.verdict is :p_or_s and fit.picks.has(pick) and is_wave_in_doubt(fit, pick))
+  }
+
+  // No place that fits is beyond the reach, and a kilometer less would leave one out.
+  claim result.reach_km >= 0 and fits_only_within(fit, result.reach_km)
+  claim result.reach_km == 0 or not fits_only_within(fit, result.reach_km - 1)
+
+  spread = spread_of(fit)
+  reach_km = root_rounded_up(spread.farthest.squared_distance(fit.best.epicenter))
+  if doubt_as_marked(fit, spread) is some(verdict) {
+    return Assessment { verdict, reach_km, either_wave_picks: [] }
+  }
+
+  // This comes last, since each lone pick takes another search.
+  either_wave_picks = fit.picks.filter(pick => could_be_other_wave(fit, pick))
+  verdict: Verdict = if either_wave_picks.is_empty() { :located } else { :p_or_s }
+  Assessment { verdict, reach_km, either_wave_picks }
+}
+
+// Of the places that fit, which is farthest from the best, and whether any is on the map's edge.
+data Spread { farthest: Place, touches_edge: Bool }
+
+fn spread_of(fit: Fit) -> Spread {
+  claim fits(fit, result.farthest)
+  claim every place: Place {
+    if fits(fit, place) {
+      place.squared_distance(fit.best.epicenter)
+        <= result.farthest.squared_distance(fit.best.epicenter)
+    }
+  }
+
+  claim result.touches_edge == not is_clear_of_edge(fit)
+
+  best = fit.best.epicenter
+  var farthest = best, touches_edge = false
+  for north in 0..map_km {
+    invariant fits(fit, farthest)
+    invariant every seen: Place {
+      if seen.north < north and fits(fit, seen) {
+        seen.squared_distance(best) <= farthest.squared_distance(best)
+      }
+    }
+
+    invariant touches_edge == any seen: Place {
+      seen.north < north and fits(fit, seen) and not is_inland(seen)
+    }
+
+    for east in 0..map_km {
+      invariant fits(fit, farthest)
+      invariant every seen: Place {
+        if (seen.north < north or (seen.north == north and seen.east < east)) and fits(fit, seen) {
+          seen.squared_distance(best) <= farthest.squared_distance(best)
+        }
+      }
+
+      invariant touches_edge == any seen: Place {
+        (seen.north < north or (seen.north == north and seen.east < east))
+          and fits(fit, seen)
+          and not is_inland(seen)
+      }
+
+      place = Place { east, north }
+      if not is_plausible(fit, place) { continue }
+      if place.squared_distance(best) > farthest.squared_distance(best) { farthest = place }
+      if place.is_on_edge() { touches_edge = true }
+    }
+  }
+
+  Spread { farthest, touches_edge }
+}
+
+// The first doubt that there is with each pick taken for the wave that it's marked as.
+fn doubt_as_marked(fit: Fit, spread: Spread) -> Verdict? {
+  if fit.picks.any(pick => is_out_of_order(fit, pick.station)) { return :out_of_order }
+  if fit.picks.size < min_picks or picked_station_count(fit) < min_stations { return :too_few }
+  if scatter(fit) > max_scatter_ms * max_scatter_ms { return :conflicting }
+  if is_distant(fit, spread.farthest) { return :ambiguous }
+  if spread.touches_edge { return :at_edge }
+  none
 }
 
 // The variance that the best fit leaves unexplained, in square milliseconds.
@@ -44,12 +146,19 @@ pub fn tolerance(fit: Fit) -> Int {
   confidence_factor * max(misfit_per_square_ms * scatter(fit), error * error)
 }
 
+// The greatest sum of squares that's low enough to fit.
+fn max_misfit(fit: Fit) -> Int {
+  claim result == sum_limit(fit)
+
+  fit.least_misfit() + tolerance(fit)
+}
+
 // The sum of squares alone isn't enough. Picks that are each nearly a width off, some early and
 // some late, can agree closely on the wrong place.
 pub fn is_plausible(fit: Fit, place: Place) -> Bool {
   claim result == fits(fit, place)
 
-  fit.misfit(place) - fit.least_misfit() <= tolerance(fit) or fit.matches_widths(place)
+  fit.misfit(place) <= max_misfit(fit) or fit.matches_widths(place)
 }
 
 // Whether the pick is so wide that it's less sure than a good pick is taken to be.
@@ -76,9 +185,8 @@ fn could_be_other_wave(fit: Fit, pick: Pick) -> Bool {
 
   swapped = Pick { ..pick, phase: pick.phase.other() }
   refit = Fit(fit.picks.map(other => if other == pick { swapped } else { other }))
-  limit = fit.least_misfit() + tolerance(fit)
+  limit = max_misfit(fit)
   prove refit.picks == reread(fit.picks, pick)
-  prove limit == sum_limit(fit)
   for north in 0..map_km {
     invariant every seen: Place {
       if seen.north < north and is_distant(fit, seen) { refit.misfit(seen) > limit }
@@ -104,7 +212,12 @@ fn is_distant(fit: Fit, place: Place) -> Bool {
   place.squared_distance(fit.best.epicenter) > distant_km * distant_km
 }
 
-pub fn station_count(fit: Fit) -> Int { Set.of(fit.picks.map(pick => pick.station)).size }
+pub fn picked_station_count(fit: Fit) -> Int { Set.of(fit.picks.map(pick => pick.station)).size }
+
+fn root_rounded_up(square: Int) -> Int {
+  root = square.isqrt()
+  if root * root < square { root + 1 } else { root }
+}
 
 // The rules in NOTES.md, for claims to use. Their limits are written out, so that a slip in a
 // constant can't loosen them. A misfit is in sixteenths of a square millisecond.
@@ -168,6 +281,8 @@ spec fn is_wave_in_doubt(fit: Fit, pick: Pick) -> Bool {
   }
 }
 
+// This takes each pick for the wave that it's marked as. So it leaves out one doubt, which
+// `is_pinned_down` adds: that a lone pick could be the other wave.
 pub spec fn is_pinned_down_as_marked(fit: Fit) -> Bool {
   every_s_follows_p(fit)
     and has_enough_picks(fit)
@@ -176,8 +291,26 @@ pub spec fn is_pinned_down_as_marked(fit: Fit) -> Bool {
     and is_clear_of_edge(fit)
 }
 
+// What LOCATED means.
 pub spec fn is_pinned_down(fit: Fit) -> Bool {
   is_pinned_down_as_marked(fit) and every pick in fit.picks { not is_wave_in_doubt(fit, pick) }
+}
+
+// The quake is never pinned down while a distant place is nearly as good as the estimate: to within
+// 0.3 s, or to within half of any one pick's width, divided by its factor. This doesn't go by
+// `fits` or `sum_limit`, so that a slip in those can't pass.
+pub proof fn distant_places_are_worse(fit: Fit, place: Place, origin_ms: Int) {
+  require is_pinned_down(fit) and place.squared_distance(fit.best.epicenter) > 10 * 10
+
+  spec excess = squared_error(fit.picks, place, origin_ms)
+    - squared_error(fit.picks, fit.best.epicenter, fit.best.origin_ms)
+  claim excess > 6 * 16 * 300 * 300
+  claim every pick in fit.picks { excess > 6 * half_width(pick) * half_width(pick) }
+
+  // The limit allows for the widest pick, and so for each of them.
+  prove every pick in fit.picks {
+    half_width(pick) * half_width(pick) <= widest(fit) * widest(fit)
+  }
 }
 
 // A place that would fit if the picks had no width still does. So widths can take LOCATED away,
@@ -215,143 +348,4 @@ pub proof fn truth_fits(fit: Fit, truth: Source) {
   }
 
   prove is_within_widths(fit.picks, truth.epicenter, truth.origin_ms)
-}
-
-pub fn assess(fit: Fit) -> Assessment uses nothing {
-  claim is_plausible(fit, result.farthest)
-  claim every place: Place {
-    if is_plausible(fit, place) {
-      place.squared_distance(fit.best.epicenter)
-        <= result.farthest.squared_distance(fit.best.epicenter)
-    }
-  }
-
-  // The student is never told that the quake is located while the picks are too few, or while a
-  // distant place fits nearly as well. These limits are written out, so that a slip in a constant
-  // can't loosen them.
-  claim if result.verdict is :located {
-    fit.picks.size >= 4 and Set.of(fit.picks.map(pick => pick.station)).size >= 3
-  }
-
-  claim every place: Place, origin_ms: Int {
-    if result.verdict is :located and place.squared_distance(fit.best.epicenter) > 10 * 10 {
-      squared_error(fit.picks, place, origin_ms)
-        > squared_error(fit.picks, fit.best.epicenter, fit.best.origin_ms) + 6 * 16 * 300 * 300
-    }
-  }
-
-  // Nor while a distant place is as good as the estimate, to within half of any one pick's column,
-  // divided by its factor.
-  claim every place: Place, origin_ms: Int {
-    if result.verdict is :located and place.squared_distance(fit.best.epicenter) > 10 * 10 {
-      every pick in fit.picks {
-        squared_error(fit.picks, place, origin_ms)
-          > squared_error(fit.picks, fit.best.epicenter, fit.best.origin_ms)
-            + 6 * half_width(pick) * half_width(pick)
-      }
-    }
-  }
-
-  // Nor while a distant place would fit by its sum, had one lone pick been marked as the other
-  // wave.
-  claim every place: Place, origin_ms: Int {
-    if result.verdict is :located and place.squared_distance(fit.best.epicenter) > 10 * 10 {
-      every pick in fit.picks {
-        if is_lone(fit.picks, pick) {
-          squared_error(reread(fit.picks, pick), place, origin_ms) > sum_limit(fit)
-        }
-      }
-    }
-  }
-
-  // Good picks are always called located, and any doubt that's reported is real.
-  claim (result.verdict is :located) == is_pinned_down(fit)
-  claim match result.verdict {
-    :out_of_order => not every_s_follows_p(fit)
-    :too_few => not has_enough_picks(fit)
-    :conflicting => not picks_agree(fit)
-    :ambiguous => not fits_only_within(fit, 10)
-    :at_edge => not is_clear_of_edge(fit)
-    :p_or_s => is_pinned_down_as_marked(fit) and not result.unsure_picks.is_empty()
-    :located => true
-  }
-
-  // The question of P or S is asked just when nothing else is in doubt, and of just the right
-  // picks.
-  claim (result.verdict is :p_or_s) == (is_pinned_down_as_marked(fit) and not is_pinned_down(fit))
-  claim every pick: Pick {
-    result.unsure_picks.has(pick)
-      == (result.verdict is :p_or_s and fit.picks.has(pick) and is_wave_in_doubt(fit, pick))
-  }
-
-  // An impossible pair of picks comes before every other doubt.
-  claim every_s_follows_p(fit) or result.verdict is :out_of_order
-
-  // No place that fits is beyond the reach, and a kilometer less would leave one out.
-  claim result.reach_km >= 0 and fits_only_within(fit, result.reach_km)
-  claim result.reach_km == 0 or not fits_only_within(fit, result.reach_km - 1)
-
-  best = fit.best.epicenter
-  var farthest = best, touches_edge = false
-  for north in 0..map_km {
-    invariant is_plausible(fit, farthest)
-    invariant every seen: Place {
-      if seen.north < north and fits(fit, seen) {
-        seen.squared_distance(best) <= farthest.squared_distance(best)
-      }
-    }
-
-    invariant touches_edge == any seen: Place {
-      seen.north < north and fits(fit, seen) and not is_inland(seen)
-    }
-
-    for east in 0..map_km {
-      invariant is_plausible(fit, farthest)
-      invariant every seen: Place {
-        if (seen.north < north or (seen.north == north and seen.east < east)) and fits(fit, seen) {
-          seen.squared_distance(best) <= farthest.squared_distance(best)
-        }
-      }
-
-      invariant touches_edge == any seen: Place {
-        (seen.north < north or (seen.north == north and seen.east < east))
-          and fits(fit, seen)
-          and not is_inland(seen)
-      }
-
-      place = Place { east, north }
-      if not is_plausible(fit, place) { continue }
-      if place.squared_distance(best) > farthest.squared_distance(best) { farthest = place }
-      if place.is_on_edge() { touches_edge = true }
-    }
-  }
-
-  // The tolerance allows for the widest pick, and so for each of them.
-  prove every pick in fit.picks {
-    half_width(pick) * half_width(pick) <= widest(fit) * widest(fit)
-  }
-
-  var unsure_picks = List<Pick>()
-  verdict: Verdict = if fit.picks.any(pick => is_out_of_order(fit, pick.station)) {
-    :out_of_order
-  } else if fit.picks.size < min_picks or station_count(fit) < min_stations {
-    :too_few
-  } else if scatter(fit) > max_scatter_ms * max_scatter_ms {
-    :conflicting
-  } else if is_distant(fit, farthest) {
-    :ambiguous
-  } else if touches_edge {
-    :at_edge
-  } else {
-    unsure_picks = fit.picks.filter(pick => could_be_other_wave(fit, pick))
-    if unsure_picks.is_empty() { :located } else { :p_or_s }
-  }
-
-  reach_km = root_rounded_up(farthest.squared_distance(best))
-  Assessment { verdict, farthest, reach_km, unsure_picks }
-}
-
-fn root_rounded_up(square: Int) -> Int {
-  root = square.isqrt()
-  if root * root < square { root + 1 } else { root }
 }

@@ -18,7 +18,7 @@ fn verdict_of(picks: [Pick]) -> Verdict { assess(Fit(picks)).verdict }
 test "good picks all around the quake locate it" {
   fit = Fit(perfect.picks(quake, ring[..each(3, 4)]))
   expect assess(fit).verdict == :located
-  expect 1.0 <= assess(fit).farthest.distance_km(quake.epicenter) <= 5.0
+  expect fit.best.epicenter == quake.epicenter and 1 <= assess(fit).reach_km <= 5
 }
 
 test "it takes four picks, from three stations" {
@@ -46,7 +46,7 @@ test "stations in a line can't tell a quake from its mirror image" {
   fit = Fit(perfect.picks(quake, line))
   expect assess(fit).verdict == :ambiguous
   expect is_plausible(fit, quake.epicenter) and is_plausible(fit, Place { east: 90, north: 70 })
-  expect assess(fit).farthest.distance_km(fit.best.epicenter) >= 60.0
+  expect assess(fit).reach_km > 60
 
   expect verdict_of(fit.picks + [perfect.pick(quake, ring[2], :p)]) == :located
 }

@@ -106,7 +106,7 @@ fn advice(fit: Fit, stations: Network, assessment: Assessment, aside_count: Int)
     ]
     :too_few => [
       "Needs {min_picks} picks from {min_stations} stations.",
-      "You have {fit.picks.size} from {doubt.station_count(fit)}"
+      "You have {fit.picks.size} from {doubt.picked_station_count(fit)}"
         + if aside_count > 0 { " (+{aside_count} aside)." } else { "." },
     ]
     :conflicting => [
@@ -121,7 +121,7 @@ fn advice(fit: Fit, stations: Network, assessment: Assessment, aside_count: Int)
     :at_edge => ["A better fit may lie beyond", "the edge of the map."]
     :p_or_s => {
       station = stations.find_where(
-        place => assessment.unsure_picks.any(pick => pick.station == place)
+        place => assessment.either_wave_picks.any(pick => pick.station == place)
       ) else panic("every pick is at a station")
       ["At station {station + 1}, mark both waves.", "Its one pick could be either."]
     }
