@@ -12,6 +12,8 @@ import ./record { Sample }
 import ./timeline { Columns, Timeline, Zoom }
 import ./waveform { Trace }
 
+part app_proofs
+
 pub type Action =
   | select(StationIndex)
   | next_station
@@ -260,92 +262,6 @@ pub fn App.apply(edit self, action: Action, columns: Columns) {
   }
 }
 
-// With another source behind it, any action does just the same to all that the student controls.
-// This is here for its claim, and nothing calls it.
-pub fn source_is_ignored(
-  take real: App,
-  source: Source,
-  action: Action,
-  columns: Columns,
-) -> ProofOnly<Bool> {
-  claim result
-
-  var decoy = App { ..real, quake: Quake { ..real.quake, source } }
-  real.apply(action, columns)
-  decoy.apply(action, columns)
-  proof_only(identical(real, App { ..decoy, quake: real.quake }))
-}
-
-// Setting a pick aside leaves just the fit that erasing it would. The shading, the banner and the
-// predictions all follow from that. This is here for its claim, and nothing calls it.
-pub fn aside_is_as_erased(take kept: App, columns: Columns) -> ProofOnly<Bool> {
-  require kept.nearest_pick(columns) is some(pick) and not pick.is_aside
-  claim result
-
-  if kept.nearest_pick(columns) is some(target) {
-    proof same_in_use(kept.picks, target)
-  }
-
-  var erased = copy kept
-  kept.apply(:toggle_aside, columns)
-  erased.apply(:erase, columns)
-  proof_only(identical(kept.fit, erased.fit))
-}
-
-spec fn toggled(picks: [Pick], target: Pick?) -> [Pick] {
-  picks.map(pick => if pick == target {
-    Pick { ..pick, is_aside: not pick.is_aside }
-  } else {
-    pick
-  })
-}
-
-proof fn same_in_use(picks: [Pick], target: Pick) {
-  require not target.is_aside
-
-  claim toggled(picks, target).filter(pick => not pick.is_aside)
-    == picks.filter(pick => pick != target).filter(pick => not pick.is_aside)
-
-  if picks.size > 0 { same_in_use(picks[..picks.size - 1], target) }
-}
-
-// Bringing it back restores the whole exercise. This too is here only for its claim.
-pub fn aside_is_undone(app: App, columns: Columns) -> ProofOnly<Bool> {
-  claim result
-
-  var after = copy app
-  spec first = app.nearest_pick(columns)
-  after.apply(:toggle_aside, columns)
-
-  // The same pick is still the nearest, so the second press changes just what the first did.
-  spec second = after.nearest_pick(columns)
-  prove identical(after, App {
-    ..app,
-    picks: after.picks,
-    fit: after.fit,
-    assessment: after.assessment,
-  })
-
-  prove if first is some(pick) {
-    after.picks.has(Pick { ..pick, is_aside: not pick.is_aside })
-  }
-
-  prove if first is some(pick) {
-    second is some(other) and other.phase == pick.phase and other.station == pick.station
-  }
-
-  prove if second is some(pick) { not app.picks.has(pick) }
-  after.apply(:toggle_aside, columns)
-  prove after.picks == app.picks
-  proof_only(identical(after, app))
-}
-
-// How far from the cursor the student sees a pick, or would if the screen were wide enough.
-spec fn columns_away(pick: Pick, timeline: Timeline, columns: Columns) -> Int {
-  scale = timeline.window(columns).scale
-  (pick.sample / scale - timeline.cursor / scale).abs()
-}
-
 fn App.mark(edit self, phase: Phase, columns: Columns) {
   station = @quake.stations[@selected]
   width = @timeline.window(columns).scale
@@ -425,4 +341,18 @@ fn App.nearest_pick(self, columns: Columns) -> Pick? {
       Int(pick.phase),
     )
   )
+}
+
+// How far from the cursor the student sees a pick, or would if the screen were wide enough.
+spec fn columns_away(pick: Pick, timeline: Timeline, columns: Columns) -> Int {
+  scale = timeline.window(columns).scale
+  (pick.sample / scale - timeline.cursor / scale).abs()
+}
+
+spec fn toggled(picks: [Pick], target: Pick?) -> [Pick] {
+  picks.map(pick => if pick == target {
+    Pick { ..pick, is_aside: not pick.is_aside }
+  } else {
+    pick
+  })
 }
