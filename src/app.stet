@@ -172,36 +172,13 @@ pub fn App.apply(edit self, action: Action, columns: Columns) {
     }
   }
 
-  // Erasing adds no pick. It loses at most one, which is the selected station's.
+  // Erasing takes just the pick that `nearest_pick` promises, and leaves the view as it was.
+  spec target = (old self).nearest_pick(columns)
   claim if action is :erase {
-    every pick in @picks { (old @picks).has(pick) }
-  }
-
-  claim if action is :erase {
-    every lost in old @picks {
-      if not @picks.has(lost) {
-        lost.station == @stations()[@selected]
-          and every other in old @picks { other == lost or @picks.has(other) }
-      }
-    }
-  }
-
-  // If the station has a pick, one does go, and none that stays is fewer columns from the cursor.
-  claim if action is :erase {
-    every kept in @picks {
-      if kept.station == @stations()[@selected] {
-        any lost in old @picks {
-          not @picks.has(lost)
-            and columns_away(lost, @timeline, columns) <= columns_away(kept, @timeline, columns)
-        }
-      }
-    }
+    @picks == (old @picks).filter(pick => pick != target) and @timeline == old @timeline
   }
 
   // Grading takes the pick that erasing would, and changes nothing but its grade.
-  spec target = (old self).nearest_pick(columns)
-  claim if action is :erase { @picks == (old @picks).filter(pick => pick != target) }
-
   claim if action is :step_grade {
     @picks == (old @picks).map(pick => if pick == target {
       Pick { ..pick, grade: pick.grade.next() }
@@ -253,8 +230,8 @@ pub fn App.apply(edit self, action: Action, columns: Columns) {
     :zoom(zoom) => @timeline.zoom(zoom, columns)
     :mark(phase) => @mark(phase, columns)
     :erase => @erase_nearest(columns)
-    :step_grade => @step_nearest_grade(columns)
-    :toggle_aside => @toggle_nearest_aside(columns)
+    :step_grade => @change_nearest(columns, pick => Pick { ..pick, grade: pick.grade.next() })
+    :toggle_aside => @change_nearest(columns, pick => Pick { ..pick, is_aside: not pick.is_aside })
     :toggle_station => @toggle_station()
     :toggle_answer => @is_revealed = not @is_revealed
     :toggle_circles => @shows_circles = not @shows_circles
@@ -274,18 +251,14 @@ fn App.erase_nearest(edit self, columns: Columns) {
   @set_picks(@picks.filter(pick => pick != nearest))
 }
 
-fn App.step_nearest_grade(edit self, columns: Columns) {
-  nearest = @nearest_pick(columns) else return
-  graded = Pick { ..nearest, grade: nearest.grade.next() }
-  @set_picks(@picks.map(pick => if pick == nearest { graded } else { pick }))
-}
+fn App.change_nearest(edit self, columns: Columns, change: pure fn(Pick) -> Pick) {
+  proved require every pick: Pick { change(pick).is_for(pick.station, pick.phase) }
 
-fn App.toggle_nearest_aside(edit self, columns: Columns) {
-  claim @picks == toggled(old @picks, (old self).nearest_pick(columns))
+  spec target = (old self).nearest_pick(columns)
+  claim @picks == (old @picks).map(pick => if pick == target { change(pick) } else { pick })
 
   nearest = @nearest_pick(columns) else return
-  changed = Pick { ..nearest, is_aside: not nearest.is_aside }
-  @set_picks(@picks.map(pick => if pick == nearest { changed } else { pick }))
+  @set_picks(@picks.map(pick => if pick == nearest { change(pick) } else { pick }))
 }
 
 fn App.toggle_station(edit self) {
