@@ -9,15 +9,15 @@ import ./locate { Fit }
 import ./network { station_count }
 import ./theme
 
-// The places that fit are solid blocks and the near misses are dotted, so both show without color.
-// Of the places that don't fit, `tolerances` is how much worse than the best a shade's may be.
-table Shade | tolerances: Int? | color: Color    | texture: Str {
-  plausible | none             | theme.plausible | " "
-  close     | 4                | :numbered(72)   | "·"
-  fair      | 16               | :numbered(30)   | " "
-  poor      | 64               | :numbered(24)   | " "
-  bad       | 256              | :numbered(17)   | " "
-  ruled_out | none             | :numbered(234)  | " "
+// From the best to the worst. The places that fit are solid blocks and the near misses are dotted,
+// so both show without color.
+table Shade      | color: Color    | texture: Str {
+  plausible      | theme.plausible | " "
+  near_miss      | :numbered(72)   | "·"
+  miss           | :numbered(30)   | " "
+  wide_miss      | :numbered(24)   | " "
+  very_wide_miss | :numbered(17)   | " "
+  ruled_out      | :numbered(234)  | " "
 }
 
 // How many pixels there are to a side.
@@ -136,13 +136,19 @@ fn shade_of(fit: Fit, x: Int, y: Int, side: Side) -> Shade {
   }
 
   if fit.picks.is_empty() { return :ruled_out }
-  (easts, norths) = (kms_in(x, side), kms_in(y, side))
-  if has_plausible_place(fit, easts, norths) { return :plausible }
+  match best_in(fit, kms_in(x, side), kms_in(y, side)) {
+    :plausible => :plausible
+    :misfit(least) => shade_of_miss(least - fit.least_misfit(), doubt.tolerance(fit))
+  }
+}
 
-  excess = least_misfit_in(fit, easts, norths) - fit.least_misfit()
-  tolerance = doubt.tolerance(fit)
-  Shade.all.first_where(shade => shade.tolerances is some(limit) and excess <= limit * tolerance)
-    else :ruled_out
+// For a place that doesn't fit, whose sum of squares is this far over the best.
+fn shade_of_miss(excess: Int, tolerance: Int) -> Shade {
+  if excess <= 4 * tolerance { return :near_miss }
+  if excess <= 16 * tolerance { return :miss }
+  if excess <= 64 * tolerance { return :wide_miss }
+  if excess <= 256 * tolerance { return :very_wide_miss }
+  :ruled_out
 }
 
 // Whether a pixel overlaps the kilometer that begins at `km`.
@@ -150,42 +156,40 @@ spec fn touches(km: Int, pixel: Int, side: Int) -> Bool {
   km * side < (pixel + 1) * 200 and pixel * 200 < (km + 1) * side
 }
 
-fn has_plausible_place(fit: Fit, easts: (Int, Int), norths: (Int, Int)) -> Bool {
-  claim result == any place: Place {
-    easts.0 <= place.east < easts.1
-      and norths.0 <= place.north < norths.1
-      and doubt.fits(fit, place)
-  }
+// Either one of a pixel's places fits, or this is their least misfit. The least misfit alone
+// wouldn't do, since a place with a greater one can fit by the picks' widths.
+type Best = plausible | misfit(Int)
 
-  for north in norths.0..norths.1 {
-    for east in easts.0..easts.1 {
-      if doubt.is_plausible(fit, Place { east, north }) { return true }
-    }
-  }
-
-  false
-}
-
-fn least_misfit_in(fit: Fit, easts: (Int, Int), norths: (Int, Int)) -> Int {
+fn best_in(fit: Fit, easts: (Int, Int), norths: (Int, Int)) -> Best {
   require easts.0 < easts.1 and norths.0 < norths.1
-  claim every place: Place {
-    if easts.0 <= place.east < easts.1 and norths.0 <= place.north < norths.1 {
-      result <= fit.misfit(place)
+  claim (result is :plausible)
+    == any place: Place { is_among(place, easts, norths) and doubt.fits(fit, place) }
+  claim if result is :misfit(lowest) {
+    every place: Place {
+      if is_among(place, easts, norths) { lowest <= fit.misfit(place) }
     }
   }
 
-  claim any place: Place {
-    easts.0 <= place.east < easts.1
-      and norths.0 <= place.north < norths.1
-      and result == fit.misfit(place)
+  claim if result is :misfit(lowest) {
+    any place: Place {
+      is_among(place, easts, norths) and lowest == fit.misfit(place)
+    }
   }
 
   var least = fit.misfit(Place { east: easts.0, north: norths.0 })
   for north in norths.0..norths.1 {
-    for east in easts.0..easts.1 { least = min(least, fit.misfit(Place { east, north })) }
+    for east in easts.0..easts.1 {
+      place = Place { east, north }
+      if doubt.is_plausible(fit, place) { return :plausible }
+      least = min(least, fit.misfit(place))
+    }
   }
 
-  least
+  :misfit(least)
+}
+
+spec fn is_among(place: Place, easts: (Int, Int), norths: (Int, Int)) -> Bool {
+  easts.0 <= place.east < easts.1 and norths.0 <= place.north < norths.1
 }
 
 fn better_of(one: Shade, other: Shade) -> Shade {
@@ -238,7 +242,7 @@ fn arc_style(shade: Shade, is_selected: Bool) -> Style {
       reverse: true,
     }
     (_, true) => Style { ..theme.bright, background: shade.color }
-    (:close, false) => Style { color: theme.faint.color, background: shade.color, dim: true }
+    (:near_miss, false) => Style { color: theme.faint.color, background: shade.color, dim: true }
     (_, false) => Style { color: theme.plain.color, background: shade.color, dim: true }
   }
 }

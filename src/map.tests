@@ -42,6 +42,17 @@ test "north is up and east is right" {
   expect cell_of(Place { east: 199, north: 199 }, 28) == (27, 0)
 }
 
+test shade_of_miss {
+  400, 100    => :near_miss
+  401, 100    => :miss
+  1600, 100   => :miss
+  1601, 100   => :wide_miss
+  6400, 100   => :wide_miss
+  6401, 100   => :very_wide_miss
+  25_600, 100 => :very_wide_miss
+  25_601, 100 => :ruled_out
+}
+
 test "with no picks the map has only the stations" {
   frame = drawn(App(1), 14)
   expect solid_count(frame) == 0 and frame.text().contains("△{each(1..=5)}")
