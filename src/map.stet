@@ -55,15 +55,12 @@ pub fn draw(edit frame: Frame, app: App, is_trusted: Bool) {
   for index, station in app.stations() {
     glyph = if app.is_in_use(index) { "▲" } else { "△" }
     (column, row) = cell_of(station, side)
-    put_marker(edit frame, shades, column, row, glyph)
-    put_marker(
-      edit frame,
-      shades,
-      column + 1,
-      row,
-      "{index + 1}",
-      is_underlined: index == app.selected,
-    )
+    frame.put(column, row, glyph, style_over(shades, column, row, :station))
+    number_style = style_over(shades, column + 1, row, :station)
+    frame.put(column + 1, row, "{index + 1}", Style {
+      ..number_style,
+      underline: index == app.selected,
+    })
   }
 
   if app.fit.estimate() is some(estimate) {
@@ -226,43 +223,32 @@ fn draw_circles(edit frame: Frame, app: App, shades: [List<Shade>]) {
 
   for (column, row), arcs in cells {
     glyph = braille.glyph(arcs.bits) else panic("a cell is listed only if it has a dot")
-    (upper, lower) = halves(shades, column, row)
-    frame.put(column, row, "{glyph}", arc_style(better_of(upper, lower), arcs.has_selected))
+    pen: Pen = if arcs.has_selected { :selected_circle } else { :other_circle }
+    frame.put(column, row, "{glyph}", style_over(shades, column, row, pen))
   }
 }
 
-// Like a marker, a line is cut out of a plausible cell, so that it doesn't hide the fit. A pale
-// line would be lost on the near misses' light shade, so any but the selected one is dark there.
-fn arc_style(shade: Shade, is_selected: Bool) -> Style {
-  match (shade, is_selected) {
-    (:plausible, true) => theme.badge(theme.bright.color)
-    (:plausible, false) => Style {
-      color: shade.color,
-      background: theme.faint.color,
-      reverse: true,
-    }
-    (_, true) => Style { ..theme.bright, background: shade.color }
-    (:near_miss, false) => Style { color: theme.faint.color, background: shade.color, dim: true }
-    (_, false) => Style { color: theme.plain.color, background: shade.color, dim: true }
-  }
+const white = theme.bright.color
+
+// How each thing is drawn over the shading: its color on the dark shades and on the near misses'
+// light one, and in a cell that fits, the colors of the block and of the shape that's cut out of
+// it.
+table Pen         | on_dark: Color    | on_light: Color   | block: Color    | cutout: Color {
+  station         | white             | white             | theme.plausible | theme.paper
+  selected_circle | white             | white             | white           | theme.paper
+  other_circle    | theme.plain.color | theme.faint.color | theme.plausible | theme.faint.color
 }
 
-// A marker on a plausible cell is cut out of a solid block, so that it doesn't hide the fit.
-fn put_marker(
-  edit frame: Frame,
-  shades: [List<Shade>],
-  column: Int,
-  row: Int,
-  glyph: Str,
-  is_underlined: Bool = false,
-) {
+// Nothing may hide a place that fits. So a cell that holds one stays solid, and what's drawn there
+// is cut out of it.
+fn style_over(shades: [List<Shade>], column: Int, row: Int, pen: Pen) -> Style {
   (upper, lower) = halves(shades, column, row)
-  better = better_of(upper, lower)
-  style = if better is :plausible {
-    theme.badge(better.color)
-  } else {
-    Style { ..theme.bright, background: better.color }
+  shade = better_of(upper, lower)
+  bold = pen is not :other_circle
+  if shade is :plausible {
+    return Style { color: pen.block, background: pen.cutout, bold, reverse: true }
   }
 
-  frame.put(column, row, glyph, Style { ..style, underline: is_underlined })
+  color = if shade is :near_miss { pen.on_light } else { pen.on_dark }
+  Style { color, background: shade.color, bold, dim: not bold }
 }
