@@ -93,12 +93,7 @@ fn flag(app: App, station: StationIndex, phase: Phase) -> Run {
 // aside takes the place of its letter.
 fn residual(app: App, station: StationIndex, phase: Phase) -> Run {
   pick = app.pick(station, phase) else return Run { text: "{phase.letter} ·", style: theme.faint }
-  value = if app.fit.estimate() is some(estimate) {
-    format.offset(estimate.residual_ms(pick))
-  } else {
-    " set"
-  }
-
+  value = app.fit.residual_ms(pick).map(ms => format.offset(ms)) else " set"
   (lead, style) = if pick.is_aside {
     (theme.aside_glyph, theme.muted)
   } else {

@@ -146,6 +146,9 @@ pub fn Fit.estimate(self) -> Source? {
   if @picks.size >= 2 { @best } else { none }
 }
 
+// How much later any pick, even one that's aside, is than the estimate predicts.
+pub fn Fit.residual_ms(self, pick: Pick) -> Int? { @estimate()?.residual_ms(pick) }
+
 // No place, at any origin time, fits the picks better than the estimate does.
 pub proof fn estimate_is_best(fit: Fit, place: Place, origin_ms: Int) {
   claim if fit.estimate() is some(best) {

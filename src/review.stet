@@ -48,7 +48,7 @@ fn row_of(app: App, station: StationIndex, phase: Phase) -> Row {
   }
 
   pick = row.pick else return row
-  if app.predicted_ms(station, phase) is some(ms) { row.residual_ms = pick.time_ms() - ms }
+  row.residual_ms = app.fit.residual_ms(pick)
   if row.true_ms is some(ms) {
     error_ms = pick.time_ms() - ms
     row.error_ms = error_ms
