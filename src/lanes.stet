@@ -42,27 +42,13 @@ fn draw_lane(edit lane: Frame, app: App, station: StationIndex, window: Window) 
 
   if is_selected and app.circle(station) is some(circle) { draw_figures(edit lane, circle) }
 
-  var lines = marks.lines(app, station, window)
-  marks.draw_letters(edit lane, lines, window)
+  in_view = marks.in_view(app, station, window)
+  marks.draw_letters(edit lane, in_view, window)
 
-  // The cursor gives way to a pick, so that a new one shows at once.
   cursor = cursor_column(app, window)
-  is_on_pick = Phase.all.any(
-    phase => app.pick(station, phase) is some(pick) and window.column_of(pick.sample) == cursor
-  )
-  if is_selected and not is_on_pick {
-    lines.insert(0, Line {
-      column: cursor,
-      glyph: "│",
-      color: theme.bright.color,
-      tint: :numbered(240),
-      letter: "",
-    })
-  }
-
   style = if is_selected { theme.bright } else { theme.muted }
   for column in 0..window.columns {
-    line = lines.first_where(line => line.column == column)
+    line = marks.line_at(in_view, column, has_cursor: is_selected and column == cursor)
     dot_style = if line is some(crossing) {
       Style { ..theme.bright, background: crossing.tint }
     } else {

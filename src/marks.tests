@@ -1,26 +1,31 @@
 import ./scene { Ruler, Scene, Shot }
 
-data Mark { ms: Int, letter: Char, glyph: Char, tint: Color }
+data WantedMark { ms: Int, letter: Char, glyph: Char, tint: Color }
 
 // What a lane should be marked with. Where two share a column, the earlier one gets the line.
-fn wanted_marks(shot: Shot, station: StationIndex) -> List<Mark> {
+fn wanted_marks(shot: Shot, station: StationIndex) -> List<WantedMark> {
   place = shot.quake.stations[station]
-  var marks = List<Mark>()
+  var marks = List<WantedMark>()
   for (phase, letter) in [(Phase.p, 'P'), (:s, 'S')] {
     pick = shot.pick(station, phase) else continue
-    marks.push(Mark { ms: 20 * pick.sample, letter, glyph: '┃', tint: theme.phase_tint(phase) })
+    marks.push(WantedMark {
+      ms: 20 * pick.sample,
+      letter,
+      glyph: '┃',
+      tint: theme.phase_tint(phase),
+    })
   }
 
   for phase in Phase.all {
     if not shot.app.is_revealed { continue }
     ms = shot.quake.source.arrival_ms(place, phase)
-    marks.push(Mark { ms, letter: '★', glyph: '│', tint: theme.truth_tint })
+    marks.push(WantedMark { ms, letter: '★', glyph: '│', tint: theme.truth_tint })
   }
 
   for (phase, letter) in [(Phase.p, 'p'), (:s, 's')] {
     estimate = shot.app.fit.estimate() else continue
     ms = estimate.arrival_ms(place, phase)
-    marks.push(Mark { ms, letter, glyph: '┊', tint: theme.predicted_tint })
+    marks.push(WantedMark { ms, letter, glyph: '┊', tint: theme.predicted_tint })
   }
 
   marks

@@ -10,6 +10,7 @@ pub const predicted: Color = :numbered(183)
 pub const predicted_tint: Color = :numbered(53)
 pub const truth: Color = :numbered(47)
 pub const truth_tint: Color = :numbered(22)
+pub const cursor_tint: Color = :numbered(240)
 pub const plausible: Color = :numbered(229)
 pub const trusted: Color = :numbered(114)
 pub const doubtful: Color = :numbered(208)
