@@ -40,7 +40,7 @@ fn draw_lane(edit lane: Frame, app: App, station: StationIndex, window: Window) 
     lane.put_row(0, 1 + Int(phase), [flag(app, station, phase), residual(app, station, phase)])
   }
 
-  if is_selected and app.circle(station) is some(circle) { draw_figures(edit lane, circle) }
+  if is_selected and app.circle(station) is some(circle) { draw_lag_and_radius(edit lane, circle) }
 
   in_view = marks.in_view(app, station, window)
   marks.draw_letters(edit lane, in_view, window)
@@ -90,7 +90,7 @@ fn residual(app: App, station: StationIndex, phase: Phase) -> Run {
 }
 
 // These go in the gutter, below the residuals. Only the selected station's lane is tall enough.
-fn draw_figures(edit lane: Frame, circle: Circle) {
+fn draw_lag_and_radius(edit lane: Frame, circle: Circle) {
   lane.put(1, 3, "S-P", theme.muted)
   lane.put(1, 4, "{format.seconds(circle.lag_ms)} s", theme.plain)
   lane.put(1, 5, "radius", theme.muted)
