@@ -67,7 +67,8 @@ pub fn App.trace(self, station: StationIndex) -> read Trace { @quake.traces[stat
 
 // The only way that the true location and origin time leave this module.
 pub fn App.answer(self) -> Source? {
-  claim result == if @is_revealed { @quake.source } else { none }
+  claim (result is not none) == @is_revealed
+  claim if result is some(source) { source == @quake.source }
 
   if @is_revealed { @quake.source } else { none }
 }

@@ -87,12 +87,16 @@ spec fn is_in_cell(place: Place, column: Int, row: Int, side: Int) -> Bool {
     and (side - 2 * row - 2) * 200 <= place.north * side < (side - 2 * row) * 200
 }
 
+spec fn is_in_pixel(km: Int, pixel: Int, side: Int) -> Bool {
+  pixel * 200 <= km * side < (pixel + 1) * 200
+}
+
 fn pixel_of(km: Km, side: Side) -> Int { km * side / map_km }
 
 // The first grid line that a pixel touches, and the one after its last.
 fn kms_in(pixel: Int, side: Side) -> (Int, Int) {
   claim every km: Km {
-    if pixel_of(km, side) == pixel { result.0 <= km < result.1 }
+    if is_in_pixel(km, pixel, side) { result.0 <= km < result.1 }
   }
 
   claim if pixel >= 0 {
@@ -118,8 +122,8 @@ fn halves(shades: [List<Shade>], column: Int, row: Int) -> (Shade, Shade) {
 fn shade_of(fit: Fit, x: Int, y: Int, side: Side) -> Shade {
   claim every place: Place {
     if not fit.picks.is_empty()
-        and pixel_of(place.east, side) == x
-        and pixel_of(place.north, side) == y
+        and is_in_pixel(place.east, x, side)
+        and is_in_pixel(place.north, y, side)
         and doubt.is_plausible(fit, place) {
       result is :plausible
     }
@@ -175,7 +179,15 @@ fn best_in(fit: Fit, easts: (Int, Int), norths: (Int, Int)) -> Best {
 
   var least = fit.misfit(Place { east: easts.0, north: norths.0 })
   for north in norths.0..norths.1 {
+    invariant every seen: Place {
+      if is_among(seen, easts, (norths.0, north)) { not doubt.fits(fit, seen) }
+    }
+
     for east in easts.0..easts.1 {
+      invariant every seen: Place {
+        if is_among(seen, (easts.0, east), (north, north + 1)) { not doubt.fits(fit, seen) }
+      }
+
       place = Place { east, north }
       if doubt.is_plausible(fit, place) { return :plausible }
       least = min(least, fit.misfit(place))
