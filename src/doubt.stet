@@ -90,19 +90,11 @@ fn spread_of(fit: Fit) -> Spread {
   best = fit.best.epicenter
   var farthest = best, touches_edge = false
   for north in 0..map_km {
-    invariant fits(fit, farthest)
-    invariant every seen: Place {
-      if seen.north < north and fits(fit, seen) {
-        seen.squared_distance(best) <= farthest.squared_distance(best)
-      }
-    }
-
     invariant touches_edge == any seen: Place {
       seen.north < north and fits(fit, seen) and not is_inland(seen)
     }
 
     for east in 0..map_km {
-      invariant fits(fit, farthest)
       invariant every seen: Place {
         if (seen.north < north or (seen.north == north and seen.east < east)) and fits(fit, seen) {
           seen.squared_distance(best) <= farthest.squared_distance(best)
