@@ -211,7 +211,7 @@ fn root_rounded_up(square: Int) -> Int {
   if root * root < square { root + 1 } else { root }
 }
 
-// The rules in NOTES.md, for claims to use. Their limits are written out, so that a slip in a
+// The rules in README.md, for claims to use. Their limits are written out, so that a slip in a
 // constant can't loosen them. A misfit is in sixteenths of a square millisecond.
 spec fn variance(fit: Fit) -> Int { fit.least_misfit() / (16 * max(fit.picks.size - 3, 1)) }
 
