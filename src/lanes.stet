@@ -6,7 +6,7 @@ import ./doubt
 import ./earth { Phase }
 import ./format
 import ./layout { Layout, gutter_columns }
-import ./marks { Line }
+import ./marks
 import ./network { StationIndex, station_count }
 import ./plot
 import ./record { sample_count, sample_ms }
