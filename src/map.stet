@@ -171,21 +171,25 @@ fn best_in(fit: Fit, easts: (Int, Int), norths: (Int, Int)) -> Best {
     }
   }
 
-  claim if result is :misfit(lowest) {
-    any place: Place {
-      is_among(place, easts, norths) and lowest == fit.misfit(place)
-    }
-  }
+  claim if result is :misfit(lowest) { is_a_misfit_in(fit, easts, norths, lowest) }
 
-  var least = fit.misfit(Place { east: easts.0, north: norths.0 })
+  var least = Int.max_value()
   for north in norths.0..norths.1 {
+    invariant (north == norths.0 and least == Int.max_value())
+      or is_a_misfit_in(fit, easts, norths, least)
     invariant every seen: Place {
-      if is_among(seen, easts, (norths.0, north)) { not doubt.fits(fit, seen) }
+      if is_among(seen, easts, (norths.0, north)) {
+        not doubt.fits(fit, seen) and least <= fit.misfit(seen)
+      }
     }
 
     for east in easts.0..easts.1 {
+      invariant (east == easts.0 and least == Int.max_value())
+        or is_a_misfit_in(fit, easts, norths, least)
       invariant every seen: Place {
-        if is_among(seen, (easts.0, east), (north, north + 1)) { not doubt.fits(fit, seen) }
+        if is_among(seen, (easts.0, east), (north, north + 1)) {
+          not doubt.fits(fit, seen) and least <= fit.misfit(seen)
+        }
       }
 
       place = Place { east, north }
@@ -199,6 +203,12 @@ fn best_in(fit: Fit, easts: (Int, Int), norths: (Int, Int)) -> Best {
 
 spec fn is_among(place: Place, easts: (Int, Int), norths: (Int, Int)) -> Bool {
   easts.0 <= place.east < easts.1 and norths.0 <= place.north < norths.1
+}
+
+spec fn is_a_misfit_in(fit: Fit, easts: (Int, Int), norths: (Int, Int), misfit: Int) -> Bool {
+  any place: Place {
+    is_among(place, easts, norths) and fit.misfit(place) == misfit
+  }
 }
 
 fn better_of(one: Shade, other: Shade) -> Shade {
