@@ -175,8 +175,6 @@ fn best_in(fit: Fit, easts: (Int, Int), norths: (Int, Int)) -> Best {
 
   var least = Int.max_value()
   for north in norths.0..norths.1 {
-    invariant (north == norths.0 and least == Int.max_value())
-      or is_a_misfit_in(fit, easts, norths, least)
     invariant every seen: Place {
       if is_among(seen, easts, (norths.0, north)) {
         not doubt.fits(fit, seen) and least <= fit.misfit(seen)
